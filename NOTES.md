@@ -1,0 +1,23 @@
+# Notes
+
+## Open questions about the spec
+- **Which layers can demand a flash?** Only two regions that the design lists as overlapping. If A
+  is over B and B is over C, A isn't taken to touch C, so a design has to list that overlap too.
+- **What form do the opacity rules take?** Each ink has one of three opacities, and lists the
+  opacities of wet ink that it can go onto. Over any other it needs a flash, so an ink that lists
+  none always gets one.
+- **What if a region overlaps another of the same ink?** If the ink can go onto its own wet opacity,
+  the right ink is on top in any order, and the overlap asks for nothing. Otherwise they are two
+  coats with a flash between them. One screen can't print that, so it counts as a cycle, which a
+  split may resolve.
+- **Does "a single region" mean one for each cycle?** No, one for the whole design, and it moves
+  whole.
+
+## Rules that must always hold
+1. Every region is printed exactly once, in its own ink.
+2. Every overlap ends up with the right ink on top.
+3. A flash falls between any two overlapping layers whose rules demand one.
+4. Regions of one ink share one screen. The only exception is a single region that is marked as
+   splittable, and only when the design can't be printed without moving it.
+5. A design is refused only if it can't be printed, even with one such split.
+6. A refusal shows a cycle that really is in the design.
