@@ -1,0 +1,56 @@
+// Builds a design from regions such as "red1", whose ink is the name without its last character,
+// and overlaps such as "red1>blue1". Every ink can go onto any wet ink.
+fn design_of(regions: Str, overlaps: Str) -> Design {
+  var design = Design.new()
+  for ink in ["red", "blue", "gold"] { design.add_ink(ink, :translucent, onto_wet: [:translucent]) }
+  for name in regions.words() { design.add_region(name, name[..name.size - 1]) }
+  for overlap in overlaps.words() {
+    (upper, some(lower)) = overlap.cut('>') else panic("an overlap has a >")
+    design.add_overlap(upper, lower)
+  }
+
+  design
+}
+
+// Returns the steps, as in "red1 red2, blue1", or else the cycle.
+fn outcome(regions: Str, overlaps: Str) -> Text {
+  design = design_of(regions, overlaps)
+  planned = plan(design) catch cycle {
+    links = cycle.overlaps.map(
+      link => "{design.regions[link.upper].name}>{design.regions[link.lower].name}"
+    )
+    return "cycle {links.join(" ")}"
+  }
+
+  planned.steps
+    .map(step => match step {
+      :screen(screen) => screen.regions.map(region => design.regions[region].name).join(" ")
+    })
+    .join(", ")
+}
+
+test "a design with no regions has no steps" { expect outcome("", "") == "" }
+
+test "regions of one ink share a screen, and an unused ink has none" {
+  expect outcome("gold1 red1 gold2", "") == "red1, gold1 gold2"
+}
+
+test "a lower region is printed first" {
+  expect outcome("red1 blue1 gold1", "red1>blue1 blue1>gold1") == "gold1, blue1, red1"
+  expect outcome("red1 blue1", "red1>blue1 red1>blue1") == "blue1, red1"
+}
+
+test "regions of one ink that need no flash may overlap on one screen" {
+  expect outcome("red1 red2", "red1>red2") == "red1 red2"
+}
+
+test "a cycle is refused and shown" {
+  expect outcome("red1 red2 blue1 blue2", "red1>blue1 blue2>red2") == "cycle red1>blue1 blue2>red2"
+  expect outcome("red1 blue1 gold1", "gold1>red1 red1>blue1 blue1>gold1")
+    == "cycle red1>blue1 blue1>gold1 gold1>red1"
+}
+
+test "a cycle leaves out the overlaps that only lead to it" {
+  expect outcome("red1 blue1 gold1", "red1>blue1 blue1>gold1 gold1>blue1")
+    == "cycle blue1>gold1 gold1>blue1"
+}
