@@ -8,20 +8,47 @@ import ./design { Design, Overlap, RegionId }
 // of the next, and the last leads back to the first.
 pub data Cycle { overlaps: List<Overlap> }
 
+pub data Order {
+  screens: List<Size>,         // Every screen, first to last.
+  flashes_before: List<Size>,  // For each screen's number, how many flashes come before it.
+}
+
 pub fn screen_of(design: Design, region: RegionId) -> Size { Int(design.regions[region].ink) }
 
-// Returns every screen, each after those that it prints over.
-pub fn order_screens(design: Design) -> List<Size> {
+// Puts each screen after those that it prints over, with as few flashes as there can be.
+pub fn order_screens(design: Design) -> Order {
   under = overlaps_under_each_screen(design)
   prints_over = graph.Graph.of(under, (edges, overlaps) => {
     for overlap in overlaps { edges.add(screen_of(design, overlap.lower)) }
   })
 
-  order = prints_over.reverse_toposort() catch cycle {
+  bottom_up = prints_over.reverse_toposort() catch cycle {
     fail overlaps_along(design, under, cycle.nodes)
   }
 
-  order.map(screen => Size(screen))
+  var screens = bottom_up.map(screen => Size(screen))
+  flashes_before = count_flashes(design, under, screens)
+
+  // The sort is stable, so screens with no flash between them stay in a valid order.
+  screens.sort_by_int(screen => flashes_before[screen])
+  Order { screens, flashes_before }
+}
+
+// Finds how many flashes have to come before each screen: the most that are needed along any chain
+// of overlaps below it. Printing each screen that early lets one flash serve many overlaps.
+fn count_flashes(design: Design, under: [List<Overlap>], bottom_up: [Size]) -> List<Size> {
+  var flashes_before = List.filled(under.size, Size(0))
+  for screen in bottom_up {
+    var most: Size = 0
+    for overlap in under[screen] {
+      before_lower = flashes_before[screen_of(design, overlap.lower)]
+      most = max(most, if design.needs_flash(overlap) { before_lower + 1 } else { before_lower })
+    }
+
+    flashes_before[screen] = most
+  }
+
+  flashes_before
 }
 
 // Groups the overlaps that need an order by the screen of their upper region.

@@ -1,8 +1,9 @@
 // Builds a design from regions such as "red1", whose ink is the name without its last character,
-// and overlaps such as "red1>blue1". Every ink can go onto any wet ink.
+// and overlaps such as "red1>blue1". White is opaque, and no ink can go onto it wet.
 fn design_of(regions: Str, overlaps: Str) -> Design {
   var design = Design.new()
   for ink in ["red", "blue", "gold"] { design.add_ink(ink, :translucent, onto_wet: [:translucent]) }
+  design.add_ink("white", :opaque, onto_wet: [:translucent])
   for name in regions.words() { design.add_region(name, name[..name.size - 1]) }
   for overlap in overlaps.words() {
     (upper, some(lower)) = overlap.cut('>') else panic("an overlap has a >")
@@ -12,7 +13,7 @@ fn design_of(regions: Str, overlaps: Str) -> Design {
   design
 }
 
-// Returns the steps, as in "red1 red2, blue1", or else the cycle.
+// Returns the steps, as in "red1 red2, flash, blue1", or else the cycle.
 fn outcome(regions: Str, overlaps: Str) -> Text {
   design = design_of(regions, overlaps)
   planned = plan(design) catch cycle {
@@ -24,6 +25,7 @@ fn outcome(regions: Str, overlaps: Str) -> Text {
 
   planned.steps
     .map(step => match step {
+      :flash => "flash"
       :screen(screen) => screen.regions.map(region => design.regions[region].name).join(" ")
     })
     .join(", ")
@@ -53,4 +55,23 @@ test "a cycle is refused and shown" {
 test "a cycle leaves out the overlaps that only lead to it" {
   expect outcome("red1 blue1 gold1", "red1>blue1 blue1>gold1 gold1>blue1")
     == "cycle blue1>gold1 gold1>blue1"
+}
+
+test "a flash falls where the rules demand one, and nowhere else" {
+  expect outcome("red1 white1", "red1>white1") == "white1, flash, red1"
+  expect outcome("red1 white1", "white1>red1") == "red1, white1"
+  expect outcome("red1 white1", "") == "red1, white1"
+}
+
+test "one flash serves several overlaps" {
+  expect outcome("red1 blue1 gold1 white1", "red1>white1 blue1>white1 blue1>red1")
+    == "white1, gold1, flash, red1, blue1"
+}
+
+test "a screen waits for the flash that the screen under it needs" {
+  expect outcome("red1 blue1 white1", "red1>blue1 blue1>white1") == "white1, flash, blue1, red1"
+}
+
+test "two coats of one ink that need a flash can't share a screen" {
+  expect outcome("white1 white2", "white2>white1") == "cycle white2>white1"
 }
