@@ -1,6 +1,7 @@
 // Puts a design's screens in order, or finds a cycle among them.
 //
-// Screens are numbered as their inks are.
+// Screens are numbered as their inks are, and the extra screen comes after them. It holds the
+// region `split`, and is empty if that's none.
 import graph
 import ./design { Design, Overlap, RegionId }
 
@@ -13,21 +14,23 @@ pub data Order {
   flashes_before: List<Size>,  // For each screen's number, how many flashes come before it.
 }
 
-pub fn screen_of(design: Design, region: RegionId) -> Size { Int(design.regions[region].ink) }
+pub fn screen_of(design: Design, split: RegionId?, region: RegionId) -> Size {
+  if split == region { design.inks.size } else { Int(design.regions[region].ink) }
+}
 
 // Puts each screen after those that it prints over, with as few flashes as there can be.
-pub fn order_screens(design: Design) -> Order {
-  under = overlaps_under_each_screen(design)
+pub fn order_screens(design: Design, split: RegionId?) -> Order {
+  under = overlaps_under_each_screen(design, split)
   prints_over = graph.Graph.of(under, (edges, overlaps) => {
-    for overlap in overlaps { edges.add(screen_of(design, overlap.lower)) }
+    for overlap in overlaps { edges.add(screen_of(design, split, overlap.lower)) }
   })
 
   bottom_up = prints_over.reverse_toposort() catch cycle {
-    fail overlaps_along(design, under, cycle.nodes)
+    fail overlaps_along(design, split, under, cycle.nodes)
   }
 
   var screens = bottom_up.map(screen => Size(screen))
-  flashes_before = count_flashes(design, under, screens)
+  flashes_before = count_flashes(design, split, under, screens)
 
   // The sort is stable, so screens with no flash between them stay in a valid order.
   screens.sort_by_int(screen => flashes_before[screen])
@@ -36,12 +39,17 @@ pub fn order_screens(design: Design) -> Order {
 
 // Finds how many flashes have to come before each screen: the most that are needed along any chain
 // of overlaps below it. Printing each screen that early lets one flash serve many overlaps.
-fn count_flashes(design: Design, under: [List<Overlap>], bottom_up: [Size]) -> List<Size> {
+fn count_flashes(
+  design: Design,
+  split: RegionId?,
+  under: [List<Overlap>],
+  bottom_up: [Size],
+) -> List<Size> {
   var flashes_before = List.filled(under.size, Size(0))
   for screen in bottom_up {
     var most: Size = 0
     for overlap in under[screen] {
-      before_lower = flashes_before[screen_of(design, overlap.lower)]
+      before_lower = flashes_before[screen_of(design, split, overlap.lower)]
       most = max(most, if design.needs_flash(overlap) { before_lower + 1 } else { before_lower })
     }
 
@@ -52,21 +60,26 @@ fn count_flashes(design: Design, under: [List<Overlap>], bottom_up: [Size]) -> L
 }
 
 // Groups the overlaps that need an order by the screen of their upper region.
-fn overlaps_under_each_screen(design: Design) -> List<List<Overlap>> {
-  var under = List.filled(design.inks.size, List<Overlap>())
+fn overlaps_under_each_screen(design: Design, split: RegionId?) -> List<List<Overlap>> {
+  var under = List.filled(design.inks.size + 1, List<Overlap>())
   for overlap in design.overlaps {
-    if design.needs_order(overlap) { under[screen_of(design, overlap.upper)].push(overlap) }
+    if design.needs_order(overlap) { under[screen_of(design, split, overlap.upper)].push(overlap) }
   }
 
   under
 }
 
 // Explains a cycle of screens by an overlap from each screen to the next.
-fn overlaps_along(design: Design, under: [List<Overlap>], screens: [u32]) -> Cycle {
+fn overlaps_along(
+  design: Design,
+  split: RegionId?,
+  under: [List<Overlap>],
+  screens: [u32],
+) -> Cycle {
   var overlaps = List<Overlap>()
   for at, screen in screens {
     next = screens[if at + 1 == screens.size { 0 } else { at + 1 }]
-    link = under[screen].first_where(overlap => screen_of(design, overlap.lower) == next)
+    link = under[screen].first_where(overlap => screen_of(design, split, overlap.lower) == next)
     overlaps.push(link else panic("each edge of the graph came from an overlap"))
   }
 
