@@ -30,6 +30,18 @@ pub type DesignError =
   | unknown_region(Text)
   | overlaps_itself(Text)
 
+pub DesignError is Shown {
+  fn text(self) -> Text {
+    match self {
+      :duplicate_ink(name) => "there's already an ink named \"{name}\""
+      :duplicate_region(name) => "there's already a region named \"{name}\""
+      :unknown_ink(name) => "there's no ink named \"{name}\""
+      :unknown_region(name) => "there's no region named \"{name}\""
+      :overlaps_itself(name) => "the region \"{name}\" can't print over itself"
+    }
+  }
+}
+
 pub fn Design.new() -> Design { Design {} }
 
 pub fn Design.add_ink(edit self, name: Str, opacity: Opacity, onto_wet: [Opacity] = []) {
