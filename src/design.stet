@@ -21,6 +21,12 @@ pub type Design {
   ink_ids: Map<Text, InkId> = Map(),
   region_ids: Map<Text, RegionId> = Map(),
 }
+  claim every region in @regions { Int(region.ink) < @inks.size }
+  claim every overlap in @overlaps {
+    Int(overlap.upper) < @regions.size and Int(overlap.lower) < @regions.size
+  }
+  claim every _, id in @ink_ids { Int(id) < @inks.size }
+  claim every _, id in @region_ids { Int(id) < @regions.size }
 
 // Each case holds the name that was at fault.
 pub type DesignError =

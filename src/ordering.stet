@@ -4,6 +4,7 @@
 // region `split`, and is empty if that's none.
 import graph
 import ./design { Design, Overlap, RegionId }
+import ./rules { demands_order, is_cycle }
 
 // Overlaps that no order can satisfy. The lower region of each has the same ink as the upper region
 // of the next, and the last leads back to the first.
@@ -20,6 +21,8 @@ pub fn screen_of(design: Design, split: RegionId?, region: RegionId) -> Size {
 
 // Puts each screen after those that it prints over, with as few flashes as there can be.
 pub fn order_screens(design: Design, split: RegionId?) -> Order {
+  claim if fails Cycle(cycle) { is_cycle(design, split, cycle.overlaps) }
+
   under = overlaps_under_each_screen(design, split)
   prints_over = graph.Graph.of(under, (edges, overlaps) => {
     for overlap in overlaps { edges.add(screen_of(design, split, overlap.lower)) }
@@ -61,12 +64,24 @@ fn count_flashes(
 
 // Groups the overlaps that need an order by the screen of their upper region.
 fn overlaps_under_each_screen(design: Design, split: RegionId?) -> List<List<Overlap>> {
+  claim has_only_overlaps(design, split, result)
+
   var under = List.filled(design.inks.size + 1, List<Overlap>())
   for overlap in design.overlaps {
     if design.needs_order(overlap) { under[screen_of(design, split, overlap.upper)].push(overlap) }
   }
 
   under
+}
+
+spec fn has_only_overlaps(design: Design, split: RegionId?, under: [List<Overlap>]) -> Bool {
+  under.size == design.inks.size + 1 and every screen, overlaps in under {
+    every overlap in overlaps {
+      design.overlaps.has(overlap)
+        and demands_order(design, overlap)
+        and screen_of(design, split, overlap.upper) == screen
+    }
+  }
 }
 
 // Explains a cycle of screens by an overlap from each screen to the next.
@@ -76,8 +91,23 @@ fn overlaps_along(
   under: [List<Overlap>],
   screens: [u32],
 ) -> Cycle {
+  require not screens.is_empty()
+  proved require has_only_overlaps(design, split, under)
+  claim is_cycle(design, split, result.overlaps)
+
   var overlaps = List<Overlap>()
   for at, screen in screens {
+    invariant overlaps.size == at
+    invariant every overlap in overlaps {
+      design.overlaps.has(overlap) and demands_order(design, overlap)
+    }
+
+    invariant every i in 0..at {
+      screen_of(design, split, overlaps[i].upper) == screens[i]
+        and screen_of(design, split, overlaps[i].lower)
+          == screens[if i + 1 == screens.size { 0 } else { i + 1 }]
+    }
+
     next = screens[if at + 1 == screens.size { 0 } else { at + 1 }]
     link = under[screen].first_where(overlap => screen_of(design, split, overlap.lower) == next)
     overlaps.push(link else panic("each edge of the graph came from an overlap"))

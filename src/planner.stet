@@ -1,6 +1,7 @@
 // Plans the printing of a design, and splits one region if that resolves its cycles.
 import ./design { Design, InkId, RegionId }
 import ./ordering { Cycle, Order, order_screens, screen_of }
+import ./rules { cycle_is_unprintable, is_cycle, is_unprintable, may_split }
 
 pub data Screen { ink: InkId, regions: List<RegionId> }
 pub type Step = screen(Screen) | flash
@@ -20,22 +21,54 @@ pub fn Plan.flash_count(self) -> Size { @steps.count(step => step is :flash) }
 
 // Returns the steps that print a design, or fails with a Refusal.
 pub fn plan(design: Design) -> Plan {
+  // A split is a last resort, and only moves a region that's marked for it.
+  claim if succeeds and result.split is some(region) {
+    may_split(design, region) and is_unprintable(design, none)
+  }
+
+  // A refusal shows a real cycle, and no split that's allowed would have helped.
+  claim if fails Refusal(refusal) { is_cycle(design, none, refusal.cycle.overlaps) }
+  claim if fails {
+    is_unprintable(design, none) and every id: RegionId {
+      if may_split(design, id) { is_unprintable(design, id) }
+    }
+  }
+
   plan_with(design, none) catch cycle {
     tried = splittable_regions(design, cycle)
+    prove every id: RegionId {
+      if may_split(design, id) and not tried.has(id) { is_unprintable(design, id) }
+    } by {
+      cycle_is_unprintable(design, id, cycle.overlaps)
+    }
+
     best_split(design, tried) else fail Refusal { cycle, tried }
   }
 }
 
 // Moving a region that the cycle doesn't name leaves it intact, so only these are worth trying.
 fn splittable_regions(design: Design, cycle: Cycle) -> List<RegionId> {
+  claim every id in result { may_split(design, id) }
+  claim every overlap in cycle.overlaps {
+    every id in [overlap.upper, overlap.lower] {
+      if may_split(design, id) { result.has(id) }
+    }
+  }
+
   var named = Set<RegionId>()
-  for overlap in cycle.overlaps {
+  for at, overlap in cycle.overlaps {
+    invariant every done in cycle.overlaps[..at] { named.has(done.upper) and named.has(done.lower) }
+
     named.add(overlap.upper)
     named.add(overlap.lower)
   }
 
   var regions = List<RegionId>()
   for id: RegionId, region in design.regions {
+    invariant every done in named {
+      if Int(done) < Int(id) and may_split(design, done) { regions.has(done) }
+    }
+
     if region.is_splittable and named.has(id) { regions.push(id) }
   }
 
@@ -44,6 +77,11 @@ fn splittable_regions(design: Design, cycle: Cycle) -> List<RegionId> {
 
 // Of the splits that leave no cycle, takes the first that needs the fewest flashes.
 fn best_split(design: Design, candidates: [RegionId]) -> Plan? {
+  claim if result is some(chosen) { chosen.split is some(region) and candidates.has(region) }
+  claim if result is none {
+    every region in candidates { is_unprintable(design, region) }
+  }
+
   var best: Plan? = none
   for region in candidates {
     planned = plan_with(design, region) catch _ { continue }
@@ -55,7 +93,16 @@ fn best_split(design: Design, candidates: [RegionId]) -> Plan? {
 }
 
 fn plan_with(design: Design, split: RegionId?) -> Plan {
-  Plan { steps: steps_for(design, split, order_screens(design, split)), split }
+  claim if succeeds { result.split == split }
+  claim if fails Cycle(cycle) { is_cycle(design, split, cycle.overlaps) }
+  claim if fails { is_unprintable(design, split) }
+
+  order = order_screens(design, split) catch cycle {
+    proof cycle_is_unprintable(design, split, cycle.overlaps)
+    fail cycle
+  }
+
+  Plan { steps: steps_for(design, split, order), split }
 }
 
 fn steps_for(design: Design, split: RegionId?, order: Order) -> List<Step> {

@@ -1,0 +1,77 @@
+// The rules in NOTES.md, as terms for the claims. They are written from the spec, and call none of
+// the code that they judge.
+import ./design { Design, Overlap, RegionId }
+
+pub spec fn is_same_ink(design: Design, a: RegionId, b: RegionId) -> Bool {
+  design.regions[a].ink == design.regions[b].ink
+}
+
+pub spec fn demands_flash(design: Design, overlap: Overlap) -> Bool {
+  upper = design.inks[design.regions[overlap.upper].ink]
+  lower = design.inks[design.regions[overlap.lower].ink]
+  every opacity in upper.onto_wet { opacity != lower.opacity }
+}
+
+pub spec fn demands_order(design: Design, overlap: Overlap) -> Bool {
+  demands_flash(design, overlap) or not is_same_ink(design, overlap.upper, overlap.lower)
+}
+
+pub spec fn may_split(design: Design, region: RegionId) -> Bool {
+  Int(region) < design.regions.size and design.regions[region].is_splittable
+}
+
+// Whether two regions belong on one screen, when `split` has a screen to itself.
+pub spec fn share_screen(design: Design, split: RegionId?, a: RegionId, b: RegionId) -> Bool {
+  a == b or (is_same_ink(design, a, b) and split != a and split != b)
+}
+
+// Whether these overlaps lead from a screen, down through others, back to that screen.
+pub spec fn is_cycle(design: Design, split: RegionId?, overlaps: [Overlap]) -> Bool {
+  overlaps.size > 0
+    and every overlap in overlaps {
+      design.overlaps.has(overlap) and demands_order(design, overlap)
+    }
+    and every i in 1..overlaps.size {
+      share_screen(design, split, overlaps[i - 1].lower, overlaps[i].upper)
+    }
+    and share_screen(design, split, overlaps[overlaps.size - 1].lower, overlaps[0].upper)
+}
+
+// Whether printing each region at its time keeps screens together, and puts the right ink on top.
+// Flashes can't stand in the way, since there's room for one between any two screens.
+pub spec fn is_timetable(design: Design, split: RegionId?, times: [Int]) -> Bool {
+  times.size == design.regions.size
+    and every a: RegionId, b: RegionId {
+      if Int(a) < times.size and Int(b) < times.size and share_screen(design, split, a, b) {
+        times[Int(a)] == times[Int(b)]
+      }
+    }
+    and every overlap in design.overlaps {
+      if demands_order(design, overlap) { times[Int(overlap.lower)] < times[Int(overlap.upper)] }
+    }
+}
+
+// Whether no order of the screens prints the design, when `split` has a screen to itself.
+pub spec fn is_unprintable(design: Design, split: RegionId?) -> Bool {
+  every times: List<Int> { not is_timetable(design, split, times) }
+}
+
+pub proof fn cycle_is_unprintable(design: Design, split: RegionId?, overlaps: [Overlap]) {
+  require is_cycle(design, split, overlaps)
+  claim is_unprintable(design, split)
+
+  prove every times: List<Int> { not is_timetable(design, split, times) } by {
+    if is_timetable(design, split, times) {
+      times_fall(design, split, overlaps, times, overlaps.size - 1)
+    }
+  }
+}
+
+// Each overlap of a cycle is printed before the last, so the cycle can't close.
+proof fn times_fall(design: Design, split: RegionId?, overlaps: [Overlap], times: [Int], at: Int) {
+  require is_cycle(design, split, overlaps), is_timetable(design, split, times)
+  require 0 <= at < overlaps.size
+  claim times[Int(overlaps[at].lower)] < times[Int(overlaps[0].upper)]
+
+  if at > 0 { times_fall(design, split, overlaps, times, at - 1) }
+}
