@@ -4,7 +4,7 @@
 // region `split`, and is empty if that's none.
 import graph
 import ./design { Design, Overlap, RegionId }
-import ./rules { demands_order, is_cycle }
+import ./rules { demands_flash, demands_order, is_cycle }
 
 // Overlaps that no order can satisfy. The lower region of each has the same ink as the upper region
 // of the next, and the last leads back to the first.
@@ -19,25 +19,101 @@ pub fn screen_of(design: Design, split: RegionId?, region: RegionId) -> Size {
   if split == region { design.inks.size } else { Int(design.regions[region].ink) }
 }
 
+// Whether `screens` has each screen once, and after all those that it prints over.
+pub spec fn is_bottom_up(design: Design, split: RegionId?, screens: [Size]) -> Bool {
+  every screen in screens { screen <= design.inks.size }
+    and every screen in 0..=design.inks.size { screens.has(screen) }
+    and screens.all_distinct(screen => screen)
+    and every overlap in design.overlaps {
+      every i in 0..screens.size, j in 0..screens.size {
+        if demands_order(design, overlap)
+            and screens[i] == screen_of(design, split, overlap.lower)
+            and screens[j] == screen_of(design, split, overlap.upper) {
+          i < j
+        }
+      }
+    }
+}
+
+// Whether the upper screen has at least the lower one's flashes, and one more if it demands one.
+pub spec fn has_flashes_for(
+  design: Design,
+  split: RegionId?,
+  flashes_before: [Size],
+  overlap: Overlap,
+) -> Bool {
+  lower = flashes_before[screen_of(design, split, overlap.lower)]
+  upper = flashes_before[screen_of(design, split, overlap.upper)]
+  if demands_flash(design, overlap) { lower < upper } else { lower <= upper }
+}
+
+pub spec fn is_valid_order(design: Design, split: RegionId?, order: Order) -> Bool {
+  is_bottom_up(design, split, order.screens)
+    and order.flashes_before.size == design.inks.size + 1
+    and order.screens.sorted((a, b) => order.flashes_before[a] < order.flashes_before[b])
+    and every overlap in design.overlaps {
+      if demands_order(design, overlap) {
+        has_flashes_for(design, split, order.flashes_before, overlap)
+      }
+    }
+}
+
 // Puts each screen after those that it prints over, with as few flashes as there can be.
 pub fn order_screens(design: Design, split: RegionId?) -> Order {
+  claim if succeeds { is_valid_order(design, split, result) }
   claim if fails Cycle(cycle) { is_cycle(design, split, cycle.overlaps) }
 
   under = overlaps_under_each_screen(design, split)
-  prints_over = graph.Graph.of(under, (edges, overlaps) => {
-    for overlap in overlaps { edges.add(screen_of(design, split, overlap.lower)) }
-  })
-
-  bottom_up = prints_over.reverse_toposort() catch cycle {
+  bottom_up = sort_bottom_up(design, split) catch cycle {
     fail overlaps_along(design, split, under, cycle.nodes)
   }
 
-  var screens = bottom_up.map(screen => Size(screen))
-  flashes_before = count_flashes(design, split, under, screens)
+  flashes_before = count_flashes(design, split, under, bottom_up)
 
   // The sort is stable, so screens with no flash between them stay in a valid order.
+  var screens = copy bottom_up
   screens.sort_by_int(screen => flashes_before[screen])
+  prove every j in 0..screens.size, i in 0..j {
+    if flashes_before[screens[i]] == flashes_before[screens[j]] {
+      appears_before(bottom_up, screens[i], screens[j])
+    }
+  } by {
+    tied_items_kept_order(screens, bottom_up, i, j, (a, b) => flashes_before[a] < flashes_before[b])
+  }
+
   Order { screens, flashes_before }
+}
+
+fn sort_bottom_up(design: Design, split: RegionId?) -> List<Size> {
+  claim if succeeds { is_bottom_up(design, split, result) }
+
+  var edges = List<(Int, Int)>()
+  for at, overlap in design.overlaps {
+    invariant every done in design.overlaps[..at] {
+      if demands_order(design, done) { edges.has(edge_for(design, split, done)) }
+    }
+
+    if design.needs_order(overlap) { edges.push(edge_for(design, split, overlap)) }
+  }
+
+  prints_over = graph.Graph.from_edges(design.inks.size + 1, edges)
+    else panic("a design has fewer than 2^30 inks and overlaps")
+  screens = prints_over.reverse_toposort().map(screen => Size(screen))
+  prove every screen in 0..=design.inks.size { screens.has(screen) }
+  proof pigeonhole(range_list(0, design.inks.size + 1), screen => screen, screens)
+  prove every edge in edges {
+    every j in 0..screens.size {
+      if screens[j] == edge.0 {
+        any i in 0..j { screens[i] == edge.1 }
+      }
+    }
+  }
+
+  screens
+}
+
+fn edge_for(design: Design, split: RegionId?, overlap: Overlap) -> (Int, Int) {
+  (screen_of(design, split, overlap.upper), screen_of(design, split, overlap.lower))
 }
 
 // Finds how many flashes have to come before each screen: the most that are needed along any chain
@@ -48,10 +124,28 @@ fn count_flashes(
   under: [List<Overlap>],
   bottom_up: [Size],
 ) -> List<Size> {
+  proved require has_only_overlaps(design, split, under), has_all_overlaps(design, split, under)
+  proved require is_bottom_up(design, split, bottom_up)
+  claim result.size == under.size
+  claim every overlap in design.overlaps {
+    if demands_order(design, overlap) { has_flashes_for(design, split, result, overlap) }
+  }
+
   var flashes_before = List.filled(under.size, Size(0))
-  for screen in bottom_up {
+  for at, screen in bottom_up {
+    invariant flashes_before.size == under.size
+    invariant every done in bottom_up[..at] {
+      every overlap in under[done] { has_flashes_for(design, split, flashes_before, overlap) }
+    }
+
     var most: Size = 0
-    for overlap in under[screen] {
+    for next, overlap in under[screen] {
+      invariant every done in under[screen][..next] {
+        flashes_before[screen_of(design, split, done.lower)]
+            + (if demands_flash(design, done) { 1 } else { 0 })
+          <= most
+      }
+
       before_lower = flashes_before[screen_of(design, split, overlap.lower)]
       most = max(most, if design.needs_flash(overlap) { before_lower + 1 } else { before_lower })
     }
@@ -59,12 +153,14 @@ fn count_flashes(
     flashes_before[screen] = most
   }
 
+  prove every overlap in design.overlaps { bottom_up.has(screen_of(design, split, overlap.upper)) }
+
   flashes_before
 }
 
 // Groups the overlaps that need an order by the screen of their upper region.
 fn overlaps_under_each_screen(design: Design, split: RegionId?) -> List<List<Overlap>> {
-  claim has_only_overlaps(design, split, result)
+  claim has_only_overlaps(design, split, result) and has_all_overlaps(design, split, result)
 
   var under = List.filled(design.inks.size + 1, List<Overlap>())
   for overlap in design.overlaps {
@@ -80,6 +176,14 @@ spec fn has_only_overlaps(design: Design, split: RegionId?, under: [List<Overlap
       design.overlaps.has(overlap)
         and demands_order(design, overlap)
         and screen_of(design, split, overlap.upper) == screen
+    }
+  }
+}
+
+spec fn has_all_overlaps(design: Design, split: RegionId?, under: [List<Overlap>]) -> Bool {
+  every overlap in design.overlaps {
+    if demands_order(design, overlap) {
+      under[screen_of(design, split, overlap.upper)].has(overlap)
     }
   }
 }

@@ -1,7 +1,10 @@
 // Plans the printing of a design, and splits one region if that resolves its cycles.
 import ./design { Design, InkId, RegionId }
-import ./ordering { Cycle, Order, order_screens, screen_of }
-import ./rules { cycle_is_unprintable, is_cycle, is_unprintable, may_split }
+import ./ordering { Cycle, Order, is_valid_order, order_screens, screen_of }
+import ./rules {
+  cycle_is_unprintable, has_flash, is_sound_screen, is_cycle, is_unprintable, may_split, prints,
+  prints_design,
+}
 
 pub data Screen { ink: InkId, regions: List<RegionId> }
 pub type Step = screen(Screen) | flash
@@ -21,6 +24,8 @@ pub fn Plan.flash_count(self) -> Size { @steps.count(step => step is :flash) }
 
 // Returns the steps that print a design, or fails with a Refusal.
 pub fn plan(design: Design) -> Plan {
+  claim if succeeds { prints_design(design, result.split, result.steps) }
+
   // A split is a last resort, and only moves a region that's marked for it.
   claim if succeeds and result.split is some(region) {
     may_split(design, region) and is_unprintable(design, none)
@@ -78,6 +83,7 @@ fn splittable_regions(design: Design, cycle: Cycle) -> List<RegionId> {
 // Of the splits that leave no cycle, takes the first that needs the fewest flashes.
 fn best_split(design: Design, candidates: [RegionId]) -> Plan? {
   claim if result is some(chosen) { chosen.split is some(region) and candidates.has(region) }
+  claim if result is some(chosen) { prints_design(design, chosen.split, chosen.steps) }
   claim if result is none {
     every region in candidates { is_unprintable(design, region) }
   }
@@ -93,7 +99,10 @@ fn best_split(design: Design, candidates: [RegionId]) -> Plan? {
 }
 
 fn plan_with(design: Design, split: RegionId?) -> Plan {
-  claim if succeeds { result.split == split }
+  claim if succeeds {
+    result.split == split and prints_design(design, split, result.steps)
+  }
+
   claim if fails Cycle(cycle) { is_cycle(design, split, cycle.overlaps) }
   claim if fails { is_unprintable(design, split) }
 
@@ -106,12 +115,32 @@ fn plan_with(design: Design, split: RegionId?) -> Plan {
 }
 
 fn steps_for(design: Design, split: RegionId?, order: Order) -> List<Step> {
+  proved require is_valid_order(design, split, order)
+  claim prints_design(design, split, result)
+
   regions_on = regions_on_each_screen(design, split)
   var steps = List<Step>(), flashes = 0
-  for screen in order.screens {
+  for at, screen in order.screens {
+    invariant follows(design, split, order, steps, at, flashes)
+    invariant every done in order.screens[..at] {
+      every region in regions_on[done] {
+        any step in steps { prints(step, region) }
+      }
+    }
+
+    invariant every later in order.screens[at..] { flashes <= order.flashes_before[later] }
+
     regions = regions_on[screen]
     first = regions.first() else continue  // An empty screen isn't printed.
     while flashes < order.flashes_before[screen] {
+      invariant follows(design, split, order, steps, at, flashes)
+      invariant flashes <= order.flashes_before[screen]
+      invariant every done in order.screens[..at] {
+        every region in regions_on[done] {
+          any step in steps { prints(step, region) }
+        }
+      }
+
       steps.push(:flash)
       flashes += 1
     }
@@ -119,12 +148,65 @@ fn steps_for(design: Design, split: RegionId?, order: Order) -> List<Step> {
     steps.push(:screen(Screen { ink: design.regions[first].ink, regions }))
   }
 
+  prove every region: RegionId {
+    if Int(region) < design.regions.size {
+      screen = screen_of(design, split, region)
+      order.screens.has(screen) and regions_on[screen].has(region)
+    }
+  }
+
   steps
 }
 
+// Whether `steps` follow the first `done` screens of an order, with `flashes` flashes so far.
+spec fn follows(
+  design: Design,
+  split: RegionId?,
+  order: Order,
+  steps: [Step],
+  done: Int,
+  flashes: Int,
+) -> Bool {
+  every step in steps {
+    if step is :screen(screen) { is_sound_screen(design, screen) }
+  }
+    and every i in 0..steps.size, a: RegionId {
+      if prints(steps[i], a) {
+        screen = screen_of(design, split, a)
+        order.screens[..done].has(screen)
+          and order.flashes_before[screen] <= flashes
+          and (order.flashes_before[screen] == flashes or has_flash(steps, i, steps.size))
+      }
+    }
+    and every i in 0..steps.size, j in 0..steps.size, a: RegionId, b: RegionId {
+      if prints(steps[i], a) and prints(steps[j], b) {
+        first = screen_of(design, split, a)
+        second = screen_of(design, split, b)
+        (i == j) == (first == second)
+          and (i >= j or appears_before(order.screens, first, second))
+          and (order.flashes_before[first] >= order.flashes_before[second]
+            or has_flash(steps, i, j))
+      }
+    }
+}
+
 fn regions_on_each_screen(design: Design, split: RegionId?) -> List<List<RegionId>> {
+  claim result.size == design.inks.size + 1
+  claim every regions in result { regions.all_distinct(region => region) }
+  claim every screen in 0..result.size, region: RegionId {
+    result[screen].has(region)
+      == (Int(region) < design.regions.size and screen_of(design, split, region) == screen)
+  }
+
   var regions_on = List.filled(design.inks.size + 1, List<RegionId>())
   for region: RegionId, _ in design.regions {
+    invariant regions_on.size == design.inks.size + 1
+    invariant every regions in regions_on { regions.all_distinct(each_one => each_one) }
+    invariant every screen in 0..regions_on.size, done: RegionId {
+      regions_on[screen].has(done)
+        == (Int(done) < Int(region) and screen_of(design, split, done) == screen)
+    }
+
     regions_on[screen_of(design, split, region)].push(region)
   }
 

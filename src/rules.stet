@@ -1,6 +1,7 @@
 // The rules in NOTES.md, as terms for the claims. They are written from the spec, and call none of
 // the code that they judge.
 import ./design { Design, Overlap, RegionId }
+import ./planner { Screen, Step }
 
 pub spec fn is_same_ink(design: Design, a: RegionId, b: RegionId) -> Bool {
   design.regions[a].ink == design.regions[b].ink
@@ -23,6 +24,55 @@ pub spec fn may_split(design: Design, region: RegionId) -> Bool {
 // Whether two regions belong on one screen, when `split` has a screen to itself.
 pub spec fn share_screen(design: Design, split: RegionId?, a: RegionId, b: RegionId) -> Bool {
   a == b or (is_same_ink(design, a, b) and split != a and split != b)
+}
+
+pub spec fn prints(step: Step, region: RegionId) -> Bool {
+  step is :screen(screen) and screen.regions.has(region)
+}
+
+pub spec fn has_flash(steps: [Step], from: Int, to: Int) -> Bool {
+  any between in from..to { steps[between] is :flash }
+}
+
+// Whether a screen has regions, none of them twice, and all of the screen's ink.
+pub spec fn is_sound_screen(design: Design, screen: Screen) -> Bool {
+  not screen.regions.is_empty()
+    and screen.regions.all_distinct(region => region)
+    and every region in screen.regions {
+      Int(region) < design.regions.size and design.regions[region].ink == screen.ink
+    }
+}
+
+// Whether each region is printed in its own ink, by one step, with those that share its screen.
+pub spec fn prints_each_region(design: Design, split: RegionId?, steps: [Step]) -> Bool {
+  every step in steps {
+    if step is :screen(screen) { is_sound_screen(design, screen) }
+  }
+    and every region: RegionId {
+      if Int(region) < design.regions.size {
+        any step in steps { prints(step, region) }
+      }
+    }
+    and every i in 0..steps.size, j in 0..steps.size, a: RegionId, b: RegionId {
+      if prints(steps[i], a) and prints(steps[j], b) {
+        (i == j) == share_screen(design, split, a, b)
+      }
+    }
+}
+
+// Whether the upper ink ends up on top, and goes onto dry ink if it has to.
+pub spec fn prints_overlap(design: Design, steps: [Step], overlap: Overlap) -> Bool {
+  every lower in 0..steps.size, upper in 0..steps.size {
+    if prints(steps[lower], overlap.lower) and prints(steps[upper], overlap.upper) {
+      (lower < upper or is_same_ink(design, overlap.upper, overlap.lower))
+        and (has_flash(steps, lower, upper) or not demands_flash(design, overlap))
+    }
+  }
+}
+
+pub spec fn prints_design(design: Design, split: RegionId?, steps: [Step]) -> Bool {
+  prints_each_region(design, split, steps)
+    and every overlap in design.overlaps { prints_overlap(design, steps, overlap) }
 }
 
 // Whether these overlaps lead from a screen, down through others, back to that screen.
