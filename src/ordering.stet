@@ -2,6 +2,8 @@
 //
 // Screens are numbered as their inks are, and the extra screen comes after them. It holds the
 // region `split`, and is empty if that's none.
+part proofs/ordering
+
 import graph
 import ./design { Design, Overlap, RegionId }
 import ./rules { demands_flash, demands_order, is_cycle }
@@ -19,34 +21,7 @@ pub fn screen_of(design: Design, split: RegionId?, region: RegionId) -> Size {
   if split == region { design.inks.size } else { Int(design.regions[region].ink) }
 }
 
-// Whether `screens` has each screen once, and after all those that it prints over.
-pub spec fn is_bottom_up(design: Design, split: RegionId?, screens: [Size]) -> Bool {
-  every screen in screens { screen <= design.inks.size }
-    and every screen in 0..=design.inks.size { screens.has(screen) }
-    and screens.all_distinct(screen => screen)
-    and every overlap in design.overlaps {
-      every i in 0..screens.size, j in 0..screens.size {
-        if demands_order(design, overlap)
-            and screens[i] == screen_of(design, split, overlap.lower)
-            and screens[j] == screen_of(design, split, overlap.upper) {
-          i < j
-        }
-      }
-    }
-}
-
-// Whether the upper screen has at least the lower one's flashes, and one more if it demands one.
-pub spec fn has_flashes_for(
-  design: Design,
-  split: RegionId?,
-  flashes_before: [Size],
-  overlap: Overlap,
-) -> Bool {
-  lower = flashes_before[screen_of(design, split, overlap.lower)]
-  upper = flashes_before[screen_of(design, split, overlap.upper)]
-  if demands_flash(design, overlap) { lower < upper } else { lower <= upper }
-}
-
+// Whether printing in this order, with these flashes, satisfies every overlap.
 pub spec fn is_valid_order(design: Design, split: RegionId?, order: Order) -> Bool {
   is_bottom_up(design, split, order.screens)
     and order.flashes_before.size == design.inks.size + 1
@@ -73,14 +48,6 @@ pub fn order_screens(design: Design, split: RegionId?) -> Order {
   // The sort is stable, so screens with no flash between them stay in a valid order.
   var screens = copy bottom_up
   screens.sort_by_int(screen => flashes_before[screen])
-  prove every j in 0..screens.size, i in 0..j {
-    if flashes_before[screens[i]] == flashes_before[screens[j]] {
-      appears_before(bottom_up, screens[i], screens[j])
-    }
-  } by {
-    tied_items_kept_order(screens, bottom_up, i, j, (a, b) => flashes_before[a] < flashes_before[b])
-  }
-
   Order { screens, flashes_before }
 }
 
@@ -99,7 +66,8 @@ fn sort_bottom_up(design: Design, split: RegionId?) -> List<Size> {
   prints_over = graph.Graph.from_edges(design.inks.size + 1, edges)
     else panic("a design has fewer than 2^30 inks and overlaps")
   screens = prints_over.reverse_toposort().map(screen => Size(screen))
-  prove every screen in 0..=design.inks.size { screens.has(screen) }
+
+  // Every screen is there, and there's no room for one to be there twice.
   proof pigeonhole(range_list(0, design.inks.size + 1), screen => screen, screens)
   prove every edge in edges {
     every j in 0..screens.size {
@@ -168,24 +136,6 @@ fn overlaps_under_each_screen(design: Design, split: RegionId?) -> List<List<Ove
   }
 
   under
-}
-
-spec fn has_only_overlaps(design: Design, split: RegionId?, under: [List<Overlap>]) -> Bool {
-  under.size == design.inks.size + 1 and every screen, overlaps in under {
-    every overlap in overlaps {
-      design.overlaps.has(overlap)
-        and demands_order(design, overlap)
-        and screen_of(design, split, overlap.upper) == screen
-    }
-  }
-}
-
-spec fn has_all_overlaps(design: Design, split: RegionId?, under: [List<Overlap>]) -> Bool {
-  every overlap in design.overlaps {
-    if demands_order(design, overlap) {
-      under[screen_of(design, split, overlap.upper)].has(overlap)
-    }
-  }
 }
 
 // Explains a cycle of screens by an overlap from each screen to the next.

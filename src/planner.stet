@@ -1,8 +1,10 @@
 // Plans the printing of a design, and splits one region if that resolves its cycles.
+part proofs/planner
+
 import ./design { Design, InkId, RegionId }
 import ./ordering { Cycle, Order, is_valid_order, order_screens, screen_of }
 import ./rules {
-  cycle_is_unprintable, has_flash, is_sound_screen, is_cycle, is_unprintable, may_split, prints,
+  cycle_is_unprintable, has_flash, is_cycle, is_sound_screen, is_unprintable, may_split, prints,
   prints_design,
 }
 
@@ -24,6 +26,7 @@ pub fn Plan.flash_count(self) -> Size { @steps.count(step => step is :flash) }
 
 // Returns the steps that print a design, or fails with a Refusal.
 pub fn plan(design: Design) -> Plan {
+  // Each region is printed once, with the right ink on top and every flash that's demanded.
   claim if succeeds { prints_design(design, result.split, result.steps) }
 
   // A split is a last resort, and only moves a region that's marked for it.
@@ -158,38 +161,6 @@ fn steps_for(design: Design, split: RegionId?, order: Order) -> List<Step> {
   steps
 }
 
-// Whether `steps` follow the first `done` screens of an order, with `flashes` flashes so far.
-spec fn follows(
-  design: Design,
-  split: RegionId?,
-  order: Order,
-  steps: [Step],
-  done: Int,
-  flashes: Int,
-) -> Bool {
-  every step in steps {
-    if step is :screen(screen) { is_sound_screen(design, screen) }
-  }
-    and every i in 0..steps.size, a: RegionId {
-      if prints(steps[i], a) {
-        screen = screen_of(design, split, a)
-        order.screens[..done].has(screen)
-          and order.flashes_before[screen] <= flashes
-          and (order.flashes_before[screen] == flashes or has_flash(steps, i, steps.size))
-      }
-    }
-    and every i in 0..steps.size, j in 0..steps.size, a: RegionId, b: RegionId {
-      if prints(steps[i], a) and prints(steps[j], b) {
-        first = screen_of(design, split, a)
-        second = screen_of(design, split, b)
-        (i == j) == (first == second)
-          and (i >= j or appears_before(order.screens, first, second))
-          and (order.flashes_before[first] >= order.flashes_before[second]
-            or has_flash(steps, i, j))
-      }
-    }
-}
-
 fn regions_on_each_screen(design: Design, split: RegionId?) -> List<List<RegionId>> {
   claim result.size == design.inks.size + 1
   claim every regions in result { regions.all_distinct(region => region) }
@@ -200,8 +171,6 @@ fn regions_on_each_screen(design: Design, split: RegionId?) -> List<List<RegionI
 
   var regions_on = List.filled(design.inks.size + 1, List<RegionId>())
   for region: RegionId, _ in design.regions {
-    invariant regions_on.size == design.inks.size + 1
-    invariant every regions in regions_on { regions.all_distinct(each_one => each_one) }
     invariant every screen in 0..regions_on.size, done: RegionId {
       regions_on[screen].has(done)
         == (Int(done) < Int(region) and screen_of(design, split, done) == screen)
