@@ -87,41 +87,49 @@ pub spec fn is_cycle(design: Design, split: RegionId?, overlaps: [Overlap]) -> B
     and share_screen(design, split, overlaps[overlaps.size - 1].lower, overlaps[0].upper)
 }
 
-// Whether printing each region at its time keeps screens together, and puts the right ink on top.
-// Flashes can't stand in the way, since there's room for one between any two screens.
-pub spec fn is_timetable(design: Design, split: RegionId?, times: [Int]) -> Bool {
-  times.size == design.regions.size
-    and every a: RegionId, b: RegionId {
-      if Int(a) < times.size and Int(b) < times.size and share_screen(design, split, a, b) {
-        times[Int(a)] == times[Int(b)]
-      }
-    }
-    and every overlap in design.overlaps {
-      if demands_order(design, overlap) { times[Int(overlap.lower)] < times[Int(overlap.upper)] }
-    }
-}
-
-// Whether no order of the screens prints the design, when `split` has a screen to itself.
+// Whether no steps at all print the design, when `split` has a screen to itself.
 pub spec fn is_unprintable(design: Design, split: RegionId?) -> Bool {
-  every times: List<Int> { not is_timetable(design, split, times) }
+  every steps: List<Step> { not prints_design(design, split, steps) }
 }
 
 pub proof fn cycle_is_unprintable(design: Design, split: RegionId?, overlaps: [Overlap]) {
   require is_cycle(design, split, overlaps)
   claim is_unprintable(design, split)
 
-  prove every times: List<Int> { not is_timetable(design, split, times) } by {
-    if is_timetable(design, split, times) {
-      times_fall(design, split, overlaps, times, overlaps.size - 1)
+  prove every steps: List<Step> { not prints_design(design, split, steps) } by {
+    if prints_design(design, split, steps) {
+      cycle_runs_backward(design, split, overlaps, steps, overlaps.size - 1)
+      is_printed(design, split, steps, overlaps[overlaps.size - 1].lower)
+      is_printed(design, split, steps, overlaps[0].upper)
     }
   }
 }
 
-// Each overlap of a cycle is printed before the last, so the cycle can't close.
-proof fn times_fall(design: Design, split: RegionId?, overlaps: [Overlap], times: [Int], at: Int) {
-  require is_cycle(design, split, overlaps), is_timetable(design, split, times)
-  require 0 <= at < overlaps.size
-  claim times[Int(overlaps[at].lower)] < times[Int(overlaps[0].upper)]
+spec fn step_of(steps: [Step], region: RegionId) -> Int {
+  steps.find_where(step => prints(step, region)) else -1
+}
 
-  if at > 0 { times_fall(design, split, overlaps, times, at - 1) }
+proof fn is_printed(design: Design, split: RegionId?, steps: [Step], region: RegionId) {
+  require prints_each_region(design, split, steps), Int(region) < design.regions.size
+  claim 0 <= step_of(steps, region) < steps.size and prints(steps[step_of(steps, region)], region)
+}
+
+// Each overlap of a cycle leads to an earlier step, so the cycle can't close.
+proof fn cycle_runs_backward(
+  design: Design,
+  split: RegionId?,
+  overlaps: [Overlap],
+  steps: [Step],
+  at: Int,
+) {
+  require is_cycle(design, split, overlaps), prints_design(design, split, steps)
+  require 0 <= at < overlaps.size
+  claim step_of(steps, overlaps[at].lower) < step_of(steps, overlaps[0].upper)
+
+  is_printed(design, split, steps, overlaps[at].upper)
+  is_printed(design, split, steps, overlaps[at].lower)
+  if at > 0 {
+    is_printed(design, split, steps, overlaps[at - 1].lower)
+    cycle_runs_backward(design, split, overlaps, steps, at - 1)
+  }
 }
