@@ -99,8 +99,6 @@ pub proof fn cycle_is_unprintable(design: Design, split: RegionId?, overlaps: [O
   prove every steps: List<Step> { not prints_design(design, split, steps) } by {
     if prints_design(design, split, steps) {
       cycle_runs_backward(design, split, overlaps, steps, overlaps.size - 1)
-      is_printed(design, split, steps, overlaps[overlaps.size - 1].lower)
-      is_printed(design, split, steps, overlaps[0].upper)
     }
   }
 }
