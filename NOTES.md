@@ -21,3 +21,15 @@
    splittable, and only when the design can't be printed without moving it.
 5. A design is refused only if it can't be printed, even with one such split.
 6. A refusal shows a cycle that really is in the design.
+
+## Other rules
+- A screen is printed in the earliest stretch between flashes that its overlaps allow. Within a
+  stretch, inks keep the file's order, except that those under an ink are brought ahead of it.
+- If several splits need equally few flashes, the region that's listed first moves.
+- A plan never ends with a flash. The final cure isn't part of it.
+- An ink that no region uses gets no screen, and a design with no regions has an empty plan.
+- A refusal shows the first cycle that's found, which may not be the shortest or the only one.
+- Names are compared exactly, case included. An ink and a region may have the same name.
+- A repeated or unknown name, or a region over itself, is an error in the input. A repeated overlap
+  is accepted.
+- A control character in a name is printed as U+FFFD in a plan or a cycle.
