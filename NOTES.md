@@ -12,6 +12,8 @@
   split may resolve.
 - **Does "a single region" mean one for each cycle?** No, one for the whole design, and it moves
   whole.
+- **Should a screen be brought ahead for an ink that's printed after a flash?** No, it keeps its
+  place among the inks. The spec leaves ties open, and "Other rules" has the exact order.
 
 ## Rules that must always hold
 1. Every region is printed exactly once, in its own ink.
@@ -23,8 +25,11 @@
 6. A refusal shows a cycle that really is in the design.
 
 ## Other rules
-- A screen is printed in the earliest stretch between flashes that its overlaps allow. Within a
-  stretch, inks keep the file's order, except that those under an ink are brought ahead of it.
+- A screen is printed in the earliest stretch between flashes that its overlaps allow.
+- Within a stretch, screens are taken in the order of the `ink` lines, with the extra screen last.
+  Before one is printed, the unprinted screens of that same stretch that it has to go directly over
+  are taken, in that order and by this same rule. So an overlap across a flash brings nothing ahead,
+  and the order of the `overlap` lines never changes a plan.
 - If several splits need equally few flashes, the region that's listed first moves.
 - A plan never ends with a flash. The final cure isn't part of it.
 - An ink that no region uses gets no screen, and a design with no regions has an empty plan.

@@ -17,6 +17,8 @@ pub data Order {
   flashes_before: List<Size>,  // For each screen's number, how many flashes come before it.
 }
 
+type Edge = (Int, Int)  // A screen, and one that it prints over.
+
 pub fn screen_of(design: Design, split: RegionId?, region: RegionId) -> Size {
   if split == region { design.inks.size } else { Int(design.regions[region].ink) }
 }
@@ -39,36 +41,50 @@ pub fn order_screens(design: Design, split: RegionId?) -> Order {
   claim if fails Cycle(cycle) { is_cycle(design, split, cycle.overlaps) }
 
   under = overlaps_under_each_screen(design, split)
-  bottom_up = sort_bottom_up(design, split) catch cycle {
+  edges = edges_for(design, split)
+  bottom_up = sort_bottom_up(under.size, edges) catch cycle {
     fail overlaps_along(design, split, under, cycle.nodes)
   }
 
   flashes_before = count_flashes(design, split, under, bottom_up)
-
-  // The sort is stable, so screens with no flash between them stay in a valid order.
-  var screens = copy bottom_up
-  screens.sort_by_int(screen => flashes_before[screen])
-  Order { screens, flashes_before }
+  Order { screens: sort_by_stretch(edges, flashes_before), flashes_before }
 }
 
-fn sort_bottom_up(design: Design, split: RegionId?) -> List<Size> {
-  claim if succeeds { is_bottom_up(design, split, result) }
-
-  var edges = List<(Int, Int)>()
-  for at, overlap in design.overlaps {
-    invariant every done in design.overlaps[..at] {
-      if demands_order(design, done) { edges.has(edge_for(design, split, done)) }
-    }
-
-    if design.needs_order(overlap) { edges.push(edge_for(design, split, overlap)) }
+// Lists the screens of each stretch between flashes in turn. Those of one stretch are taken by
+// number, and each brings ahead of it the ones in that stretch that it prints over, again by
+// number.
+fn sort_by_stretch(edges: [Edge], flashes_before: [Size]) -> List<Size> {
+  proved require every edge in edges {
+    0 <= edge.0 < flashes_before.size
+      and 0 <= edge.1 < flashes_before.size
+      and flashes_before[edge.1] <= flashes_before[edge.0]
   }
 
-  prints_over = graph.Graph.from_edges(design.inks.size + 1, edges)
+  claim satisfies_edges(flashes_before.size, edges, result)
+  claim result.sorted((a, b) => flashes_before[a] < flashes_before[b])
+
+  var wet_edges = edges.filter(edge => flashes_before[edge.0] == flashes_before[edge.1])
+  wet_edges.sort_by_int(edge => edge.1)
+  var screens = sort_bottom_up(flashes_before.size, wet_edges) catch _ {
+    panic("leaving edges out can't make a cycle")
+  }
+
+  // The sort is stable, so screens with no flash between them stay in that order.
+  screens.sort_by_int(screen => flashes_before[screen])
+  screens
+}
+
+// Searches depth first, from each screen by number, and follows the edges in the order given. The
+// graph library doesn't promise that order, so the tests check it.
+fn sort_bottom_up(screen_count: Size, edges: [Edge]) -> List<Size> {
+  claim if succeeds { satisfies_edges(screen_count, edges, result) }
+
+  prints_over = graph.Graph.from_edges(screen_count, edges)
     else panic("a design has fewer than 2^30 inks and overlaps")
   screens = prints_over.reverse_toposort().map(screen => Size(screen))
 
   // Every screen is there, and there's no room for one to be there twice.
-  proof pigeonhole(range_list(0, design.inks.size + 1), screen => screen, screens)
+  proof pigeonhole(range_list(0, screen_count), screen => screen, screens)
   prove every edge in edges {
     every j in 0..screens.size {
       if screens[j] == edge.0 {
@@ -80,7 +96,24 @@ fn sort_bottom_up(design: Design, split: RegionId?) -> List<Size> {
   screens
 }
 
-fn edge_for(design: Design, split: RegionId?, overlap: Overlap) -> (Int, Int) {
+// Returns an edge for each overlap that needs an order.
+fn edges_for(design: Design, split: RegionId?) -> List<Edge> {
+  claim every overlap in design.overlaps {
+    if demands_order(design, overlap) { result.has(edge_for(design, split, overlap)) }
+  }
+
+  claim every edge in result {
+    any overlap in design.overlaps {
+      demands_order(design, overlap) and edge == edge_for(design, split, overlap)
+    }
+  }
+
+  design.overlaps
+    .filter(overlap => design.needs_order(overlap))
+    .map(overlap => edge_for(design, split, overlap))
+}
+
+fn edge_for(design: Design, split: RegionId?, overlap: Overlap) -> Edge {
   (screen_of(design, split, overlap.upper), screen_of(design, split, overlap.lower))
 }
 

@@ -70,7 +70,17 @@ test "a flash falls where the rules demand one, and nowhere else" {
 
 test "one flash serves several overlaps" {
   expect outcome("red1 blue1 gold1 white1", "red1>white1 blue1>white1 blue1>red1")
-    == "white1, gold1, flash, red1, blue1"
+    == "gold1, white1, flash, red1, blue1"
+}
+
+test "an overlap across a flash brings no screen ahead" {
+  expect outcome("red1 blue1 white1", "red1>white1") == "blue1, white1, flash, red1"
+}
+
+test "a screen brings those under it ahead, in the order of their inks and not of the overlaps" {
+  expect outcome("red1 blue1 gold1", "red1>gold1") == "gold1, red1, blue1"
+  expect outcome("red1 blue1 gold1", each("red1>gold1 red1>blue1", "red1>blue1 red1>gold1"))
+    == "blue1, gold1, red1"
 }
 
 test "a screen waits for the flash that the screen under it needs" {

@@ -17,6 +17,20 @@ spec fn is_bottom_up(design: Design, split: RegionId?, screens: [Size]) -> Bool 
     }
 }
 
+// The same, in terms of a graph's edges.
+spec fn satisfies_edges(screen_count: Int, edges: [Edge], screens: [Size]) -> Bool {
+  every screen in screens { screen < screen_count }
+    and every screen in 0..screen_count {
+      any listed in screens { listed == screen }
+    }
+    and screens.all_distinct(screen => screen)
+    and every edge in edges {
+      every i in 0..screens.size, j in 0..screens.size {
+        if screens[i] == edge.1 and screens[j] == edge.0 { i < j }
+      }
+    }
+}
+
 // Whether the upper screen has at least the lower one's flashes, and one more if it demands one.
 spec fn has_flashes_for(
   design: Design,
