@@ -6,7 +6,7 @@ part proofs/ordering
 
 import graph
 import ./design { Design, Overlap, RegionId }
-import ./rules { demands_flash, demands_order, is_cycle }
+import ./rules { cycle_is_unprintable, demands_flash, demands_order, is_cycle, is_unprintable }
 
 // Overlaps that no order can satisfy. The lower region of each has the same ink as the upper region
 // of the next, and the last leads back to the first.
@@ -23,31 +23,42 @@ pub fn screen_of(design: Design, split: RegionId?, region: RegionId) -> Size {
   if split == region { design.inks.size } else { Int(design.regions[region].ink) }
 }
 
+// Whether having this many flashes before each screen is enough for every overlap.
+pub spec fn has_enough_flashes(design: Design, split: RegionId?, flashes_before: [Size]) -> Bool {
+  flashes_before.size == design.inks.size + 1 and every overlap in design.overlaps {
+    if demands_order(design, overlap) { has_flashes_for(design, split, flashes_before, overlap) }
+  }
+}
+
 // Whether printing in this order, with these flashes, satisfies every overlap.
 pub spec fn is_valid_order(design: Design, split: RegionId?, order: Order) -> Bool {
   is_bottom_up(design, split, order.screens)
-    and order.flashes_before.size == design.inks.size + 1
+    and has_enough_flashes(design, split, order.flashes_before)
     and order.screens.sorted((a, b) => order.flashes_before[a] < order.flashes_before[b])
-    and every overlap in design.overlaps {
-      if demands_order(design, overlap) {
-        has_flashes_for(design, split, order.flashes_before, overlap)
-      }
-    }
 }
 
-// Puts each screen after those that it prints over, with as few flashes as there can be.
-pub fn order_screens(design: Design, split: RegionId?) -> Order {
-  claim if succeeds { is_valid_order(design, split, result) }
+// Returns how many flashes have to come before each screen, or fails with a Cycle.
+pub fn find_stretches(design: Design, split: RegionId?) -> List<Size> {
+  claim if succeeds { has_enough_flashes(design, split, result) }
   claim if fails Cycle(cycle) { is_cycle(design, split, cycle.overlaps) }
+  claim if fails { is_unprintable(design, split) }
 
   under = overlaps_under_each_screen(design, split)
-  edges = edges_for(design, split)
-  bottom_up = sort_bottom_up(under.size, edges) catch cycle {
-    fail overlaps_along(design, split, under, cycle.nodes)
+  bottom_up = sort_bottom_up(under.size, edges_for(design, split)) catch cycle {
+    found = overlaps_along(design, split, under, cycle.nodes)
+    proof cycle_is_unprintable(design, split, found.overlaps)
+    fail found
   }
 
-  flashes_before = count_flashes(design, split, under, bottom_up)
-  Order { screens: sort_by_stretch(edges, flashes_before), flashes_before }
+  count_flashes(design, split, under, bottom_up)
+}
+
+// Puts each screen after those that it prints over, given the answer of `find_stretches`.
+pub fn order_screens(design: Design, split: RegionId?, flashes_before: [Size]) -> Order {
+  proved require has_enough_flashes(design, split, flashes_before)
+  claim is_valid_order(design, split, result) and result.flashes_before == flashes_before
+
+  Order { screens: sort_by_stretch(edges_for(design, split), flashes_before), flashes_before }
 }
 
 // Lists the screens of each stretch between flashes in turn. Those of one stretch are taken by

@@ -2,7 +2,9 @@
 part proofs/planner
 
 import ./design { Design, InkId, RegionId }
-import ./ordering { Cycle, Order, is_valid_order, order_screens, screen_of }
+import ./ordering {
+  Cycle, Order, find_stretches, has_enough_flashes, is_valid_order, order_screens, screen_of,
+}
 import ./rules {
   cycle_is_unprintable, has_flash, is_cycle, is_sound_screen, is_unprintable, may_split, prints,
   prints_design,
@@ -20,6 +22,9 @@ pub data Refusal {
   cycle: Cycle,
   tried: List<RegionId>,  // The cycle's splittable regions. Moving any one still leaves a cycle.
 }
+
+// A split that leaves no cycle.
+data Split { region: RegionId, flashes_before: List<Size>, flash_count: Size }
 
 pub fn Plan.screen_count(self) -> Size { @steps.count(step => step is :screen(_)) }
 pub fn Plan.flash_count(self) -> Size { @steps.count(step => step is :flash) }
@@ -42,7 +47,7 @@ pub fn plan(design: Design) -> Plan {
     }
   }
 
-  plan_with(design, none) catch cycle {
+  flashes_before = find_stretches(design, none) catch cycle {
     tried = splittable_regions(design, cycle)
     prove every id: RegionId {
       if may_split(design, id) and not tried.has(id) { is_unprintable(design, id) }
@@ -50,8 +55,10 @@ pub fn plan(design: Design) -> Plan {
       cycle_is_unprintable(design, id, cycle.overlaps)
     }
 
-    best_split(design, tried) else fail Refusal { cycle, tried }
+    return best_split(design, tried) else fail Refusal { cycle, tried }
   }
+
+  plan_with(design, none, flashes_before)
 }
 
 // Moving a region that the cycle doesn't name leaves it intact, so only these are worth trying.
@@ -91,30 +98,28 @@ fn best_split(design: Design, candidates: [RegionId]) -> Plan? {
     every region in candidates { is_unprintable(design, region) }
   }
 
-  var best: Plan? = none
+  var best: Split? = none
   for region in candidates {
-    planned = plan_with(design, region) catch _ { continue }
-    if best is some(earlier) and earlier.flash_count() <= planned.flash_count() { continue }
-    best = planned
+    invariant if best is some(chosen) {
+      candidates.has(chosen.region)
+        and has_enough_flashes(design, chosen.region, chosen.flashes_before)
+    }
+
+    flashes_before = find_stretches(design, region) catch _ { continue }
+    flash_count = flashes_before.max() else 0
+    if best is some(earlier) and earlier.flash_count <= flash_count { continue }
+    best = Split { region, flashes_before, flash_count }
   }
 
-  best
+  winner = try best
+  plan_with(design, winner.region, winner.flashes_before)
 }
 
-fn plan_with(design: Design, split: RegionId?) -> Plan {
-  claim if succeeds {
-    result.split == split and prints_design(design, split, result.steps)
-  }
+fn plan_with(design: Design, split: RegionId?, flashes_before: [Size]) -> Plan {
+  proved require has_enough_flashes(design, split, flashes_before)
+  claim result.split == split and prints_design(design, split, result.steps)
 
-  claim if fails Cycle(cycle) { is_cycle(design, split, cycle.overlaps) }
-  claim if fails { is_unprintable(design, split) }
-
-  order = order_screens(design, split) catch cycle {
-    proof cycle_is_unprintable(design, split, cycle.overlaps)
-    fail cycle
-  }
-
-  Plan { steps: steps_for(design, split, order), split }
+  Plan { steps: steps_for(design, split, order_screens(design, split, flashes_before)), split }
 }
 
 fn steps_for(design: Design, split: RegionId?, order: Order) -> List<Step> {
