@@ -6,8 +6,8 @@ import ./ordering {
   Cycle, Order, find_stretches, has_enough_flashes, is_valid_order, order_screens, screen_of,
 }
 import ./rules {
-  cycle_is_unprintable, has_flash, is_cycle, is_sound_screen, is_unprintable, may_split, prints,
-  prints_design,
+  cycle_is_unprintable, has_flash, is_cycle, is_in_listed_order, is_sound_screen, is_unprintable,
+  lists_splittable, may_split, names_region, prints, prints_design,
 }
 
 pub data Screen { ink: InkId, regions: List<RegionId> }
@@ -47,6 +47,11 @@ pub fn plan(design: Design) -> Plan {
     }
   }
 
+  // It names as tried each splittable region of that cycle, and no other.
+  claim if fails Refusal(refusal) {
+    lists_splittable(design, refusal.cycle.overlaps, refusal.tried)
+  }
+
   flashes_before = find_stretches(design, none) catch cycle {
     tried = splittable_regions(design, cycle)
     prove every id: RegionId {
@@ -63,16 +68,11 @@ pub fn plan(design: Design) -> Plan {
 
 // Moving a region that the cycle doesn't name leaves it intact, so only these are worth trying.
 fn splittable_regions(design: Design, cycle: Cycle) -> List<RegionId> {
-  claim every id in result { may_split(design, id) }
-  claim every overlap in cycle.overlaps {
-    every id in [overlap.upper, overlap.lower] {
-      if may_split(design, id) { result.has(id) }
-    }
-  }
+  claim lists_splittable(design, cycle.overlaps, result)
 
   var named = Set<RegionId>()
   for at, overlap in cycle.overlaps {
-    invariant every done in cycle.overlaps[..at] { named.has(done.upper) and named.has(done.lower) }
+    invariant every id: RegionId { named.has(id) == names_region(cycle.overlaps[..at], id) }
 
     named.add(overlap.upper)
     named.add(overlap.lower)
@@ -80,8 +80,9 @@ fn splittable_regions(design: Design, cycle: Cycle) -> List<RegionId> {
 
   var regions = List<RegionId>()
   for id: RegionId, region in design.regions {
-    invariant every done in named {
-      if Int(done) < Int(id) and may_split(design, done) { regions.has(done) }
+    invariant is_in_listed_order(regions)
+    invariant every done: RegionId {
+      regions.has(done) == (Int(done) < Int(id) and may_split(design, done) and named.has(done))
     }
 
     if region.is_splittable and named.has(id) { regions.push(id) }

@@ -32,6 +32,9 @@ fn screen_text(design: Design, split: RegionId?, screen: Screen) -> Text {
 
 // Returns the cycle, with a line for each overlap, and why no split was made.
 pub fn refusal_text(design: Design, refusal: Refusal) -> Text {
+  claim result.ends_with("No region in this cycle is marked as splittable.\n")
+    == refusal.tried.is_empty()
+
   var text = "The design can't be printed, because its overlaps form a cycle:\n"
   for overlap in refusal.cycle.overlaps { text.add("  {overlap_text(design, overlap)}\n") }
   names = region_names(design, refusal.tried)

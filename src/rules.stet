@@ -87,6 +87,22 @@ pub spec fn is_cycle(design: Design, split: RegionId?, overlaps: [Overlap]) -> B
     and share_screen(design, split, overlaps[overlaps.size - 1].lower, overlaps[0].upper)
 }
 
+pub spec fn names_region(overlaps: [Overlap], region: RegionId) -> Bool {
+  any overlap in overlaps { overlap.upper == region or overlap.lower == region }
+}
+
+// Whether these regions are in the design's order, with none twice.
+pub spec fn is_in_listed_order(regions: [RegionId]) -> Bool {
+  every j in 0..regions.size, i in 0..j { Int(regions[i]) < Int(regions[j]) }
+}
+
+// Whether `regions` lists just the splittable regions that these overlaps name.
+pub spec fn lists_splittable(design: Design, overlaps: [Overlap], regions: [RegionId]) -> Bool {
+  is_in_listed_order(regions) and every id: RegionId {
+    regions.has(id) == (may_split(design, id) and names_region(overlaps, id))
+  }
+}
+
 // Whether no steps at all print the design, when `split` has a screen to itself.
 pub spec fn is_unprintable(design: Design, split: RegionId?) -> Bool {
   every steps: List<Step> { not prints_design(design, split, steps) }
