@@ -30,6 +30,35 @@ pub spec fn has_enough_flashes(design: Design, split: RegionId?, flashes_before:
   }
 }
 
+// Whether this overlap accounts for all the flashes before `screen`.
+pub spec fn holds_back(
+  design: Design,
+  split: RegionId?,
+  flashes_before: [Size],
+  overlap: Overlap,
+  screen: Int,
+) -> Bool {
+  demands_order(design, overlap)
+    and screen_of(design, split, overlap.upper) == screen
+    and flashes_before[screen]
+      == flashes_before[screen_of(design, split, overlap.lower)]
+        + Int(demands_flash(design, overlap))
+}
+
+// Whether each screen that comes after a flash has an overlap that holds it back there.
+pub spec fn has_no_slack(design: Design, split: RegionId?, flashes_before: [Size]) -> Bool {
+  every screen in 0..flashes_before.size {
+    flashes_before[screen] == 0 or any overlap in design.overlaps {
+      holds_back(design, split, flashes_before, overlap, screen)
+    }
+  }
+}
+
+// Whether each screen has the flashes before it that its overlaps demand, and no more.
+pub spec fn has_exact_flashes(design: Design, split: RegionId?, flashes_before: [Size]) -> Bool {
+  has_enough_flashes(design, split, flashes_before) and has_no_slack(design, split, flashes_before)
+}
+
 // Whether printing in this order, with these flashes, satisfies every overlap.
 pub spec fn is_valid_order(design: Design, split: RegionId?, order: Order) -> Bool {
   is_bottom_up(design, split, order.screens)
@@ -39,7 +68,7 @@ pub spec fn is_valid_order(design: Design, split: RegionId?, order: Order) -> Bo
 
 // Returns how many flashes have to come before each screen, or fails with a Cycle.
 pub fn find_stretches(design: Design, split: RegionId?) -> List<Size> {
-  claim if succeeds { has_enough_flashes(design, split, result) }
+  claim if succeeds { has_exact_flashes(design, split, result) }
   claim if fails Cycle(cycle) { is_cycle(design, split, cycle.overlaps) }
   claim if fails { is_unprintable(design, split) }
 
@@ -138,14 +167,18 @@ fn count_flashes(
 ) -> List<Size> {
   proved require has_only_overlaps(design, split, under), has_all_overlaps(design, split, under)
   proved require is_bottom_up(design, split, bottom_up)
-  claim result.size == under.size
-  claim every overlap in design.overlaps {
-    if demands_order(design, overlap) { has_flashes_for(design, split, result, overlap) }
-  }
+  claim has_exact_flashes(design, split, result)
 
   var flashes_before = List.filled(under.size, Size(0))
   for at, screen in bottom_up {
     invariant flashes_before.size == under.size
+    invariant every other in 0..under.size {
+      flashes_before[other] == 0
+        or (any done in bottom_up[..at] { done == other } and any overlap in under[other] {
+          holds_back(design, split, flashes_before, overlap, other)
+        })
+    }
+
     invariant every done in bottom_up[..at] {
       every overlap in under[done] { has_flashes_for(design, split, flashes_before, overlap) }
     }
@@ -156,6 +189,11 @@ fn count_flashes(
         flashes_before[screen_of(design, split, done.lower)]
             + (if demands_flash(design, done) { 1 } else { 0 })
           <= most
+      }
+
+      invariant most == 0 or any done in under[screen][..next] {
+        most
+          == flashes_before[screen_of(design, split, done.lower)] + Int(demands_flash(design, done))
       }
 
       before_lower = flashes_before[screen_of(design, split, overlap.lower)]

@@ -3,11 +3,13 @@ part proofs/planner
 
 import ./design { Design, InkId, RegionId }
 import ./ordering {
-  Cycle, Order, find_stretches, has_enough_flashes, is_valid_order, order_screens, screen_of,
+  Cycle, Order, find_stretches, has_exact_flashes, holds_back, is_valid_order, order_screens,
+  screen_of,
 }
 import ./rules {
-  cycle_is_unprintable, has_flash, is_cycle, is_in_listed_order, is_sound_screen, is_unprintable,
-  lists_splittable, may_split, names_region, prints, prints_design,
+  cycle_is_unprintable, flashes_in, is_printed, step_of, prints_earliest, has_flash, is_cycle,
+  is_in_listed_order, is_sound_screen, is_unprintable, lists_splittable, may_split, names_region,
+  prints, prints_design,
 }
 
 pub data Screen { ink: InkId, regions: List<RegionId> }
@@ -33,6 +35,9 @@ pub fn Plan.flash_count(self) -> Size { @steps.count(step => step is :flash) }
 pub fn plan(design: Design) -> Plan {
   // Each region is printed once, with the right ink on top and every flash that's demanded.
   claim if succeeds { prints_design(design, result.split, result.steps) }
+
+  // No screen waits for a flash that it could have come before.
+  claim if succeeds { prints_earliest(design, result.split, result.steps) }
 
   // A split is a last resort, and only moves a region that's marked for it.
   claim if succeeds and result.split is some(region) {
@@ -95,6 +100,7 @@ fn splittable_regions(design: Design, cycle: Cycle) -> List<RegionId> {
 fn best_split(design: Design, candidates: [RegionId]) -> Plan? {
   claim if result is some(chosen) { chosen.split is some(region) and candidates.has(region) }
   claim if result is some(chosen) { prints_design(design, chosen.split, chosen.steps) }
+  claim if result is some(chosen) { prints_earliest(design, chosen.split, chosen.steps) }
   claim if result is none {
     every region in candidates { is_unprintable(design, region) }
   }
@@ -103,7 +109,7 @@ fn best_split(design: Design, candidates: [RegionId]) -> Plan? {
   for region in candidates {
     invariant if best is some(chosen) {
       candidates.has(chosen.region)
-        and has_enough_flashes(design, chosen.region, chosen.flashes_before)
+        and has_exact_flashes(design, chosen.region, chosen.flashes_before)
     }
 
     flashes_before = find_stretches(design, region) catch _ { continue }
@@ -117,15 +123,19 @@ fn best_split(design: Design, candidates: [RegionId]) -> Plan? {
 }
 
 fn plan_with(design: Design, split: RegionId?, flashes_before: [Size]) -> Plan {
-  proved require has_enough_flashes(design, split, flashes_before)
+  proved require has_exact_flashes(design, split, flashes_before)
   claim result.split == split and prints_design(design, split, result.steps)
+  claim prints_earliest(design, split, result.steps)
 
-  Plan { steps: steps_for(design, split, order_screens(design, split, flashes_before)), split }
+  steps = steps_for(design, split, order_screens(design, split, flashes_before))
+  proof exact_flashes_are_earliest(design, split, flashes_before, steps)
+  Plan { steps, split }
 }
 
 fn steps_for(design: Design, split: RegionId?, order: Order) -> List<Step> {
   proved require is_valid_order(design, split, order)
   claim prints_design(design, split, result)
+  claim keeps_stretches(design, split, order.flashes_before, result)
 
   regions_on = regions_on_each_screen(design, split)
   var steps = List<Step>(), flashes = 0
@@ -137,12 +147,16 @@ fn steps_for(design: Design, split: RegionId?, order: Order) -> List<Step> {
       }
     }
 
+    invariant flashes == flashes_in(steps)
+    invariant keeps_stretches(design, split, order.flashes_before, steps)
     invariant every later in order.screens[at..] { flashes <= order.flashes_before[later] }
 
     regions = regions_on[screen]
     first = regions.first() else continue  // An empty screen isn't printed.
     while flashes < order.flashes_before[screen] {
       invariant follows(design, split, order, steps, at, flashes)
+      invariant flashes == flashes_in(steps)
+      invariant keeps_stretches(design, split, order.flashes_before, steps)
       invariant flashes <= order.flashes_before[screen]
       invariant every done in order.screens[..at] {
         every region in regions_on[done] {

@@ -75,6 +75,21 @@ pub spec fn prints_design(design: Design, split: RegionId?, steps: [Step]) -> Bo
     and every overlap in design.overlaps { prints_overlap(design, steps, overlap) }
 }
 
+pub spec fn flashes_in(steps: [Step]) -> Int { steps.count(step => step is :flash) }
+
+// Whether no other steps that print the design have fewer flashes before any one region.
+pub spec fn prints_earliest(design: Design, split: RegionId?, steps: [Step]) -> Bool {
+  every other: List<Step> {
+    if prints_design(design, split, other) {
+      every i in 0..steps.size, j in 0..other.size, region: RegionId {
+        if prints(steps[i], region) and prints(other[j], region) {
+          flashes_in(steps[..i]) <= flashes_in(other[..j])
+        }
+      }
+    }
+  }
+}
+
 // Whether these overlaps lead from a screen, down through others, back to that screen.
 pub spec fn is_cycle(design: Design, split: RegionId?, overlaps: [Overlap]) -> Bool {
   overlaps.size > 0
@@ -119,11 +134,11 @@ pub proof fn cycle_is_unprintable(design: Design, split: RegionId?, overlaps: [O
   }
 }
 
-spec fn step_of(steps: [Step], region: RegionId) -> Int {
+pub spec fn step_of(steps: [Step], region: RegionId) -> Int {
   steps.find_where(step => prints(step, region)) else -1
 }
 
-proof fn is_printed(design: Design, split: RegionId?, steps: [Step], region: RegionId) {
+pub proof fn is_printed(design: Design, split: RegionId?, steps: [Step], region: RegionId) {
   require prints_each_region(design, split, steps), Int(region) < design.regions.size
   claim 0 <= step_of(steps, region) < steps.size and prints(steps[step_of(steps, region)], region)
 }

@@ -1,4 +1,4 @@
-// The invariant for the proof of `steps_for`.
+// Terms and lemmas for the proofs of the planner.
 part of planner
 
 // Whether `steps` follow the first `done` screens of an order, with `flashes` flashes so far.
@@ -31,4 +31,75 @@ spec fn follows(
             or has_flash(steps, i, j))
       }
     }
+}
+
+// Whether each screen in `steps` comes after as many flashes as `flashes_before` says.
+spec fn keeps_stretches(
+  design: Design,
+  split: RegionId?,
+  flashes_before: [Size],
+  steps: [Step],
+) -> Bool {
+  every at in 0..steps.size, region: RegionId {
+    if prints(steps[at], region) {
+      flashes_in(steps[..at]) == flashes_before[screen_of(design, split, region)]
+    }
+  }
+}
+
+// The count of flashes so far never falls, and rises just where there's a flash.
+proof fn flashes_add_up(steps: [Step], from: Int, to: Int) {
+  require 0 <= from <= to <= steps.size
+  claim flashes_in(steps[..from]) <= flashes_in(steps[..to])
+  claim has_flash(steps, from, to) == (flashes_in(steps[..from]) < flashes_in(steps[..to]))
+
+  if from < to { flashes_add_up(steps, from, to - 1) }
+}
+
+// In any steps that print the design, a region waits for at least its screen's flashes. The proof
+// follows the overlaps that hold it back, down to a screen that needs none.
+proof fn cannot_print_sooner(
+  design: Design,
+  split: RegionId?,
+  flashes_before: [Size],
+  steps: [Step],
+  at: Int,
+  region: RegionId,
+) {
+  require has_exact_flashes(design, split, flashes_before), prints_design(design, split, steps)
+  require 0 <= at < steps.size, prints(steps[at], region)
+  claim flashes_before[screen_of(design, split, region)] <= flashes_in(steps[..at])
+  decreases at
+
+  screen = screen_of(design, split, region)
+  if design.overlaps.first_where(
+    overlap => holds_back(design, split, flashes_before, overlap, screen)
+  ) is some(cause) {
+    is_printed(design, split, steps, cause.upper)
+    is_printed(design, split, steps, cause.lower)
+    lower = step_of(steps, cause.lower)
+    prove step_of(steps, cause.upper) == at
+    prove lower < at
+    flashes_add_up(steps, lower, at)
+    cannot_print_sooner(design, split, flashes_before, steps, lower, cause.lower)
+  }
+}
+
+proof fn exact_flashes_are_earliest(
+  design: Design,
+  split: RegionId?,
+  flashes_before: [Size],
+  steps: [Step],
+) {
+  require has_exact_flashes(design, split, flashes_before), prints_design(design, split, steps)
+  require keeps_stretches(design, split, flashes_before, steps)
+  claim prints_earliest(design, split, steps)
+
+  prove every other: List<Step>, at: Int, region: RegionId {
+    if prints_design(design, split, other) and 0 <= at < other.size and prints(other[at], region) {
+      flashes_before[screen_of(design, split, region)] <= flashes_in(other[..at])
+    }
+  } by {
+    cannot_print_sooner(design, split, flashes_before, other, at, region)
+  }
 }
