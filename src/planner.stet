@@ -7,9 +7,9 @@ import ./ordering {
   screen_of,
 }
 import ./rules {
-  cycle_is_unprintable, flashes_in, is_printed, step_of, prints_earliest, has_flash, is_cycle,
-  is_in_listed_order, is_sound_screen, is_unprintable, lists_splittable, may_split, names_region,
-  prints, prints_design,
+  cycle_is_unprintable, flashes_in, has_flash, is_cycle, is_in_listed_order, is_needed_flash,
+  is_printed, is_sound_screen, is_unprintable, lists_splittable, may_split, names_region, prints,
+  prints_design, prints_earliest, relies_on_flash, step_of, takes_flashes, wastes_no_flash,
 }
 
 pub data Screen { ink: InkId, regions: List<RegionId> }
@@ -36,12 +36,27 @@ pub fn plan(design: Design) -> Plan {
   // Each region is printed once, with the right ink on top and every flash that's demanded.
   claim if succeeds { prints_design(design, result.split, result.steps) }
 
+  // No flash is first, last, repeated or of no use to any overlap, and no other order needs fewer.
+  claim if succeeds { wastes_no_flash(design, result.steps) }
+  claim if succeeds {
+    takes_flashes(design, result.split, flashes_in(result.steps))
+  }
+
   // No screen waits for a flash that it could have come before.
   claim if succeeds { prints_earliest(design, result.split, result.steps) }
 
   // A split is a last resort, and only moves a region that's marked for it.
   claim if succeeds and result.split is some(region) {
     may_split(design, region) and is_unprintable(design, none)
+  }
+
+  // No other split needs fewer flashes, and one of a region that's listed earlier needs more.
+  claim if succeeds and result.split is some(region) {
+    every id: RegionId {
+      if may_split(design, id) {
+        takes_flashes(design, id, flashes_in(result.steps) + Int(Int(id) < Int(region)))
+      }
+    }
   }
 
   // A refusal shows a real cycle, and no split that's allowed would have helped.
@@ -98,22 +113,33 @@ fn splittable_regions(design: Design, cycle: Cycle) -> List<RegionId> {
 
 // Of the splits that leave no cycle, takes the first that needs the fewest flashes.
 fn best_split(design: Design, candidates: [RegionId]) -> Plan? {
+  proved require is_in_listed_order(candidates)
   claim if result is some(chosen) { chosen.split is some(region) and candidates.has(region) }
-  claim if result is some(chosen) { prints_design(design, chosen.split, chosen.steps) }
-  claim if result is some(chosen) { prints_earliest(design, chosen.split, chosen.steps) }
+  claim if result is some(chosen) { is_good_plan(design, chosen) }
+  claim if result is some(chosen) and chosen.split is some(region) {
+    is_best_of(design, candidates, region, flashes_in(chosen.steps))
+  }
+
   claim if result is none {
     every region in candidates { is_unprintable(design, region) }
   }
 
   var best: Split? = none
-  for region in candidates {
+  for at, region in candidates {
+    invariant if best is none {
+      every done in candidates[..at] { is_unprintable(design, done) }
+    }
+
     invariant if best is some(chosen) {
-      candidates.has(chosen.region)
+      candidates[..at].has(chosen.region)
+        and is_best_of(design, candidates[..at], chosen.region, chosen.flash_count)
+        and chosen.flash_count == (chosen.flashes_before.max() else 0)
         and has_exact_flashes(design, chosen.region, chosen.flashes_before)
     }
 
     flashes_before = find_stretches(design, region) catch _ { continue }
     flash_count = flashes_before.max() else 0
+    proof exact_flashes_are_fewest(design, region, flashes_before)
     if best is some(earlier) and earlier.flash_count <= flash_count { continue }
     best = Split { region, flashes_before, flash_count }
   }
@@ -124,11 +150,19 @@ fn best_split(design: Design, candidates: [RegionId]) -> Plan? {
 
 fn plan_with(design: Design, split: RegionId?, flashes_before: [Size]) -> Plan {
   proved require has_exact_flashes(design, split, flashes_before)
-  claim result.split == split and prints_design(design, split, result.steps)
-  claim prints_earliest(design, split, result.steps)
+  claim result.split == split and is_good_plan(design, result)
+  claim flashes_in(result.steps) <= (flashes_before.max() else 0)
 
   steps = steps_for(design, split, order_screens(design, split, flashes_before))
   proof exact_flashes_are_earliest(design, split, flashes_before, steps)
+  proof exact_flashes_are_fewest(design, split, flashes_before)
+  proof last_screen_has_every_flash(design, split, flashes_before, steps)
+  prove every at in 0..steps.size {
+    if steps[at] is :flash { is_needed_flash(design, steps, at) }
+  } by {
+    exact_flash_is_needed(design, split, flashes_before, steps, at)
+  }
+
   Plan { steps, split }
 }
 
@@ -136,6 +170,7 @@ fn steps_for(design: Design, split: RegionId?, order: Order) -> List<Step> {
   proved require is_valid_order(design, split, order)
   claim prints_design(design, split, result)
   claim keeps_stretches(design, split, order.flashes_before, result)
+  claim not ends_with_flash(result)
 
   regions_on = regions_on_each_screen(design, split)
   var steps = List<Step>(), flashes = 0
@@ -149,6 +184,7 @@ fn steps_for(design: Design, split: RegionId?, order: Order) -> List<Step> {
 
     invariant flashes == flashes_in(steps)
     invariant keeps_stretches(design, split, order.flashes_before, steps)
+    invariant not ends_with_flash(steps)
     invariant every later in order.screens[at..] { flashes <= order.flashes_before[later] }
 
     regions = regions_on[screen]

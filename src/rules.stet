@@ -77,6 +77,38 @@ pub spec fn prints_design(design: Design, split: RegionId?, steps: [Step]) -> Bo
 
 pub spec fn flashes_in(steps: [Step]) -> Int { steps.count(step => step is :flash) }
 
+// Whether an overlap demands a flash, and has none between its layers apart from step `at`.
+pub spec fn relies_on_flash(design: Design, steps: [Step], overlap: Overlap, at: Int) -> Bool {
+  demands_flash(design, overlap)
+    and any lower in 0..at {
+      prints(steps[lower], overlap.lower) and not has_flash(steps, lower, at)
+    }
+    and any upper in at + 1..steps.size {
+      prints(steps[upper], overlap.upper) and not has_flash(steps, at + 1, upper)
+    }
+}
+
+// Whether step `at` comes right between two screens, and an overlap would be spoiled without it.
+pub spec fn is_needed_flash(design: Design, steps: [Step], at: Int) -> Bool {
+  0 < at < steps.size - 1
+    and steps[at - 1] is :screen(_)
+    and steps[at + 1] is :screen(_)
+    and any overlap in design.overlaps { relies_on_flash(design, steps, overlap, at) }
+}
+
+pub spec fn wastes_no_flash(design: Design, steps: [Step]) -> Bool {
+  every at in 0..steps.size {
+    if steps[at] is :flash { is_needed_flash(design, steps, at) }
+  }
+}
+
+// Whether all steps that print the design have at least `count` flashes.
+pub spec fn takes_flashes(design: Design, split: RegionId?, count: Int) -> Bool {
+  every steps: List<Step> {
+    if prints_design(design, split, steps) { count <= flashes_in(steps) }
+  }
+}
+
 // Whether no other steps that print the design have fewer flashes before any one region.
 pub spec fn prints_earliest(design: Design, split: RegionId?, steps: [Step]) -> Bool {
   every other: List<Step> {

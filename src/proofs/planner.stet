@@ -1,6 +1,25 @@
 // Terms and lemmas for the proofs of the planner.
 part of planner
 
+// What `plan` claims of a plan, apart from the choice of its split.
+spec fn is_good_plan(design: Design, planned: Plan) -> Bool {
+  prints_design(design, planned.split, planned.steps)
+    and prints_earliest(design, planned.split, planned.steps)
+    and wastes_no_flash(design, planned.steps)
+    and takes_flashes(design, planned.split, flashes_in(planned.steps))
+}
+
+// Whether moving any candidate takes `count` flashes, or more if it's listed before `chosen`.
+spec fn is_best_of(design: Design, candidates: [RegionId], chosen: RegionId, count: Int) -> Bool {
+  every id in candidates {
+    takes_flashes(design, id, count + Int(Int(id) < Int(chosen)))
+  }
+}
+
+spec fn ends_with_flash(steps: [Step]) -> Bool {
+  steps.size > 0 and steps[steps.size - 1] is :flash
+}
+
 // Whether `steps` follow the first `done` screens of an order, with `flashes` flashes so far.
 spec fn follows(
   design: Design,
@@ -101,5 +120,86 @@ proof fn exact_flashes_are_earliest(
     }
   } by {
     cannot_print_sooner(design, split, flashes_before, other, at, region)
+  }
+}
+
+proof fn exact_flashes_are_fewest(design: Design, split: RegionId?, flashes_before: [Size]) {
+  require has_exact_flashes(design, split, flashes_before)
+  claim takes_flashes(design, split, flashes_before.max() else 0)
+
+  most = flashes_before.max() else 0
+  screen = flashes_before.find(most) else 0
+  if design.overlaps.first_where(
+    overlap => holds_back(design, split, flashes_before, overlap, screen)
+  ) is some(cause) {
+    prove every steps: List<Step> {
+      if prints_design(design, split, steps) { most <= flashes_in(steps) }
+    } by {
+      is_printed(design, split, steps, cause.upper)
+      cannot_print_sooner(
+        design,
+        split,
+        flashes_before,
+        steps,
+        step_of(steps, cause.upper),
+        cause.upper,
+      )
+      flashes_add_up(steps, step_of(steps, cause.upper), steps.size)
+    }
+  }
+}
+
+proof fn last_screen_has_every_flash(
+  design: Design,
+  split: RegionId?,
+  flashes_before: [Size],
+  steps: [Step],
+) {
+  require has_exact_flashes(design, split, flashes_before), prints_design(design, split, steps)
+  require keeps_stretches(design, split, flashes_before, steps), not ends_with_flash(steps)
+  claim flashes_in(steps) <= (flashes_before.max() else 0)
+
+  if steps.last() is some(:screen(screen)) {
+    prove prints(steps[steps.size - 1], screen.regions[0])
+    flashes_add_up(steps, steps.size - 1, steps.size)
+  }
+}
+
+// The screen after a flash is held back by an overlap, which accounts for one flash at most. So
+// that overlap has only this one, and the step before it isn't a flash. The proof works back from
+// the end.
+proof fn exact_flash_is_needed(
+  design: Design,
+  split: RegionId?,
+  flashes_before: [Size],
+  steps: [Step],
+  at: Int,
+) {
+  require has_exact_flashes(design, split, flashes_before), prints_design(design, split, steps)
+  require keeps_stretches(design, split, flashes_before, steps), not ends_with_flash(steps)
+  require 0 <= at < steps.size, steps[at] is :flash
+  claim is_needed_flash(design, steps, at)
+  decreases steps.size - at
+
+  match steps[at + 1] {
+    :flash => exact_flash_is_needed(design, split, flashes_before, steps, at + 1)
+    :screen(next) => {
+      prove prints(steps[at + 1], next.regions[0])
+      flashes_add_up(steps, at, at + 1)
+      screen = screen_of(design, split, next.regions[0])
+      prove flashes_before[screen] > 0
+      if design.overlaps.first_where(
+        overlap => holds_back(design, split, flashes_before, overlap, screen)
+      ) is some(cause) {
+        is_printed(design, split, steps, cause.upper)
+        is_printed(design, split, steps, cause.lower)
+        lower = step_of(steps, cause.lower)
+        prove step_of(steps, cause.upper) == at + 1
+        prove lower < at
+        flashes_add_up(steps, lower, at)
+        prove not has_flash(steps, lower, at)
+        prove relies_on_flash(design, steps, cause, at)
+      }
+    }
   }
 }
