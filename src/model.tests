@@ -1,5 +1,5 @@
-// Compares the planner with a search of every possible print run, on small designs. The search is
-// written from the spec, and uses none of the planner's rules.
+// Compares the planner with a search of every possible print run, on small designs, and with a
+// plain reading of NOTES.md's order, on larger ones too. Neither uses any of the planner's rules.
 import random
 import ./design { Design, Opacity }
 import ./planner { Plan, Refusal, plan }
@@ -29,6 +29,31 @@ fn random_sketch(edit rng: random.Rng) -> Sketch {
     opacities: List.filled_by(ink_count, _ => Opacity.all[rng.below(3)]),
     onto_wet: List.filled_by(ink_count, _ => Opacity.all.filter(_ => rng.below(3) > 0)),
     region_inks: List.filled_by(region_count, _ => rng.below(ink_count)),
+    splittable: List.filled_by(region_count, region => region).filter(_ => rng.below(3) > 0),
+    overlaps,
+  }
+}
+
+// Up to 12 inks. Most overlaps follow one hidden order of the inks, or nearly all would be refused.
+fn larger_sketch(edit rng: random.Rng) -> Sketch {
+  ink_count = 5 + rng.below(8)
+  region_count = ink_count + rng.below(10)
+  region_inks = List.filled_by(region_count, _ => rng.below(ink_count))
+  var heights = List.filled_by(ink_count, ink => ink), overlaps = List<(Int, Int)>()
+  rng.shuffle(edit heights)
+  for _ in 0..rng.below(60) {
+    upper = rng.below(region_count)
+    lower = (upper + 1 + rng.below(region_count - 1)) % region_count
+    if heights[region_inks[upper]] > heights[region_inks[lower]] or rng.below(8) == 0 {
+      overlaps.push((upper, lower))
+    }
+  }
+
+  wetness = rng.below(7)
+  Sketch {
+    opacities: List.filled_by(ink_count, _ => Opacity.all[rng.below(3)]),
+    onto_wet: List.filled_by(ink_count, _ => Opacity.all.filter(_ => rng.below(6) < wetness)),
+    region_inks,
     splittable: List.filled_by(region_count, region => region).filter(_ => rng.below(3) > 0),
     overlaps,
   }
@@ -74,23 +99,90 @@ fn Sketch.screens(self, split: Int?) -> Run {
 }
 
 // Tries every way to go on from `run`: each remaining screen, with and without a flash before it.
-fn Sketch.fewest_flashes(self, remaining: Run, run: Run = []) -> Int? {
+fn Sketch.good_runs(self, remaining: Run, run: Run = []) -> List<Run> {
   if remaining.is_empty() {
-    return if @prints_well(run) { run.count(step => step.is_empty()) } else { none }
+    return if @prints_well(run) { [run] } else { [] }
   }
 
-  var counts = List<Int>()
+  var runs = List<Run>()
   for screen in remaining {
     rest = remaining.filter(other => other != screen)
-    if @fewest_flashes(rest, run + [screen]) is some(count) { counts.push(count) }
-    if run.is_empty() { continue }
-    if @fewest_flashes(rest, run + [List<Int>(), screen]) is some(count) { counts.push(count) }
+    runs += @good_runs(rest, run + [screen])
+    if not run.is_empty() { runs += @good_runs(rest, run + [List<Int>(), screen]) }
   }
 
-  counts.min()
+  runs
 }
 
-fn Sketch.check_plan(self, planned: Plan) {
+fn count_flashes(steps: [List<Int>]) -> Int { steps.count(step => step.is_empty()) }
+
+fn Sketch.fewest_flashes(self, screens: Run) -> Int? {
+  @good_runs(screens).map(run => count_flashes(run)).min()
+}
+
+fn stretch_in(run: Run, screen: List<Int>) -> Int {
+  count_flashes(run[..run.find(screen) else panic("a run has every screen")])
+}
+
+// Whether the screen `upper` has to come after `lower` for an overlap between the two.
+fn Sketch.goes_over(self, upper: [Int], lower: [Int]) -> Bool {
+  @overlaps.any(
+    ((a, b)) => upper.has(a)
+      and lower.has(b)
+      and (@region_inks[a] != @region_inks[b] or @demands_flash(a, b))
+  )
+}
+
+fn Sketch.needs_dry(self, upper: [Int], lower: [Int]) -> Bool {
+  @overlaps.any(((a, b)) => upper.has(a) and lower.has(b) and @demands_flash(a, b))
+}
+
+// All of the unprinted screens that can go on before the next flash.
+fn Sketch.next_stretch(self, unprinted: Run) -> Run {
+  var ready: Run = []
+  for _ in unprinted {
+    ready = unprinted.filter(upper => unprinted.all(lower => {
+      not @goes_over(upper, lower) or (ready.has(lower) and not @needs_dry(upper, lower))
+    }))
+  }
+
+  ready
+}
+
+fn Sketch.take_screen(self, screen: List<Int>, stretch: Run, edit run: Run) {
+  if run.has(screen) { return }
+  for lower in stretch {
+    if @goes_over(screen, lower) { @take_screen(lower, stretch, edit run) }
+  }
+
+  run.push(screen)
+}
+
+// The one run that NOTES.md allows with this split, or none if there's a cycle.
+fn Sketch.noted_run(self, split: Int?) -> Run? {
+  var run: Run = [], unprinted = @screens(split)
+  while not unprinted.is_empty() {
+    stretch = @next_stretch(unprinted)
+    if stretch.is_empty() { return none }
+    if not run.is_empty() { run.push([]) }
+    for screen in stretch { @take_screen(screen, stretch, edit run) }
+    unprinted.retain(screen => not stretch.has(screen))
+  }
+
+  run
+}
+
+data NotedPlan { run: Run, split: Int? }
+
+// The one plan that NOTES.md allows, or none if the design has to be refused.
+fn Sketch.noted_plan(self) -> NotedPlan? {
+  if @noted_run(none) is some(run) { return NotedPlan { run, split: none } }
+  plans = @splittable.filter_map(split => NotedPlan { run: try @noted_run(split), split })
+  plans.min_by(noted => (count_flashes(noted.run), noted.split else 0))
+}
+
+// Returns the plan as a run.
+fn Sketch.check_plan(self, planned: Plan) -> Run {
   var run: Run = []
   for step in planned.steps {
     match step {
@@ -106,9 +198,12 @@ fn Sketch.check_plan(self, planned: Plan) {
   expect @prints_well(run)
   expect run.filter(step => not step.is_empty()).sorted()
     == @screens(planned.split.map(region => Int(region))).sorted()
+  expect @noted_plan() == NotedPlan { run, split: planned.split.map(region => Int(region)) }
+  run
 }
 
 fn Sketch.check_refusal(self, refusal: Refusal) {
+  expect @noted_plan() is none
   links = refusal.cycle.overlaps.map(overlap => (Int(overlap.upper), Int(overlap.lower)))
   expect not links.is_empty()
   for at, (upper, lower) in links {
@@ -135,7 +230,12 @@ fn Sketch.check(self) -> Outcome {
     return :refused
   }
 
-  @check_plan(planned)
+  run = @check_plan(planned)
+  screens = run.filter(step => not step.is_empty())
+  for other in @good_runs(screens) {
+    expect screens.all(screen => stretch_in(run, screen) <= stretch_in(other, screen))
+  }
+
   region = planned.split else {
     expect whole == planned.flash_count()
     return :whole
@@ -154,5 +254,31 @@ test "they agree on many designs with each outcome" {
   set_time_limit(120s)
   var rng = random.new(1), counts = Map<Outcome, Int>()
   for _ in 0..2_000 { counts.increment(random_sketch(edit rng).check()) }
+  for outcome in Outcome.all { expect (counts.get(outcome) else 0) >= 200 }
+}
+
+fn Sketch.check_without_search(self) -> Outcome {
+  design = @to_design()
+  planned = plan(design) catch refusal {
+    @check_refusal(refusal)
+    return :refused
+  }
+
+  _ = @check_plan(planned)
+  if planned.split is none { :whole } else { :split }
+}
+
+test "a larger design's plan is exactly the one that the notes describe" (seed: u64) {
+  var rng = random.new(seed)
+  _ = larger_sketch(edit rng).check_without_search()
+}
+
+test "that holds for many larger designs with each outcome" {
+  set_time_limit(120s)
+  var rng = random.new(2), counts = Map<Outcome, Int>()
+  for _ in 0..2_000 {
+    counts.increment(larger_sketch(edit rng).check_without_search())
+  }
+
   for outcome in Outcome.all { expect (counts.get(outcome) else 0) >= 200 }
 }
