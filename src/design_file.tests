@@ -1,3 +1,6 @@
+import random
+import ./written
+
 const sample = """
   # A sun on an underbase.
   ink white opaque
@@ -64,4 +67,20 @@ test "a damaged file is read, or refused at one of its lines" (position: u16, ne
   if new_byte is some(byte) { bytes[index] = byte } else { bytes.truncate(index) }
   text = bytes.utf8_lossy()
   _ = parse(text) catch e { expect 1 <= e.number <= text.lines().size }
+}
+
+test "a drawn design is read back from its text" (seed: u64) {
+  var rng = random.new(seed)
+  drawn = written.draw(edit rng)
+  sketch = drawn.sketch
+  design = parse(drawn.text)
+  expect design.inks.map(ink => ink.opacity) == sketch.opacities
+  expect design.inks.map(ink => ink.onto_wet) == sketch.onto_wet
+  expect design.regions.map(region => Int(region.ink)) == sketch.region_inks
+  expect design.overlaps.map(link => (Int(link.upper), Int(link.lower))) == sketch.overlaps
+  for at, ink in design.inks { expect ink.name == drawn.inks[at].text }
+  for at, region in design.regions {
+    expect region.name == drawn.regions[at].text
+    expect region.is_splittable == sketch.splittable.has(at)
+  }
 }

@@ -1,5 +1,8 @@
 // These tests run the real main on a simulated machine.
+import random
 import server/scenarios { CommandResult, run_command, start_command }
+import ./model { Outcome }
+import ./written { Written }
 
 const harbor_bytes: [u8] = embed "../examples/harbor.ink"
 
@@ -88,5 +91,31 @@ test "a reader that goes away ends the tool with 141" with scenarios {
     process = start_command("harbor.ink")
     process.close_output()
     expect process.wait_for_exit(1m) == 141
+  })
+}
+
+fn check_command(drawn: Written) -> Outcome {
+  answer = run_command("", input: drawn.text)
+  noted = drawn.sketch.noted_plan() else {
+    expect answer == CommandResult { exit_code: 1, stderr: drawn.refusal_text(answer.stderr) }
+    return :refused
+  }
+
+  expect answer == CommandResult { stdout: drawn.plan_text(noted) }
+  if noted.split is none { :whole } else { :split }
+}
+
+test "a drawn design goes from its text to its printed plan or cycle" (seed: u64) with scenarios {
+  var rng = random.new(seed)
+  drawn = written.draw(edit rng)
+  with_tool(() => { _ = check_command(drawn) })
+}
+
+test "so do many designs with each outcome" with scenarios {
+  set_time_limit(120s)
+  with_tool(() => {
+    var rng = random.new(3), counts = Map<Outcome, Int>()
+    for _ in 0..500 { counts.increment(check_command(written.draw(edit rng))) }
+    for outcome in Outcome.all { expect (counts.get(outcome) else 0) >= 50 }
   })
 }

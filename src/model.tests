@@ -5,7 +5,7 @@ import ./design { Design, Opacity }
 import ./planner { Plan, Refusal, plan }
 
 // A design in plain numbers. An overlap is (upper, lower).
-data Sketch {
+pub data Sketch {
   opacities: List<Opacity>,
   onto_wet: List<List<Opacity>>,
   region_inks: List<Int>,
@@ -14,9 +14,9 @@ data Sketch {
 }
 
 // A print run: the regions that each step prints, where a flash prints none.
-type Run = List<List<Int>>
+pub type Run = List<List<Int>>
 
-fn random_sketch(edit rng: random.Rng) -> Sketch {
+pub fn random_sketch(edit rng: random.Rng) -> Sketch {
   ink_count = 1 + rng.below(4)
   region_count = 2 + rng.below(6)
   var overlaps = List<(Int, Int)>()
@@ -35,7 +35,7 @@ fn random_sketch(edit rng: random.Rng) -> Sketch {
 }
 
 // Up to 12 inks. Most overlaps follow one hidden order of the inks, or nearly all would be refused.
-fn larger_sketch(edit rng: random.Rng) -> Sketch {
+pub fn larger_sketch(edit rng: random.Rng) -> Sketch {
   ink_count = 5 + rng.below(8)
   region_count = ink_count + rng.below(10)
   region_inks = List.filled_by(region_count, _ => rng.below(ink_count))
@@ -172,10 +172,10 @@ fn Sketch.noted_run(self, split: Int?) -> Run? {
   run
 }
 
-data NotedPlan { run: Run, split: Int? }
+pub data NotedPlan { run: Run, split: Int? }
 
 // The one plan that NOTES.md allows, or none if the design has to be refused.
-fn Sketch.noted_plan(self) -> NotedPlan? {
+pub fn Sketch.noted_plan(self) -> NotedPlan? {
   if @noted_run(none) is some(run) { return NotedPlan { run, split: none } }
   plans = @splittable.filter_map(split => NotedPlan { run: try @noted_run(split), split })
   plans.min_by(noted => (count_flashes(noted.run), noted.split else 0))
@@ -202,21 +202,26 @@ fn Sketch.check_plan(self, planned: Plan) -> Run {
   run
 }
 
-fn Sketch.check_refusal(self, refusal: Refusal) {
-  expect @noted_plan() is none
-  links = refusal.cycle.overlaps.map(overlap => (Int(overlap.upper), Int(overlap.lower)))
+// Returns the cycle's splittable regions.
+pub fn Sketch.check_cycle(self, links: [(Int, Int)]) -> List<Int> {
   expect not links.is_empty()
   for at, (upper, lower) in links {
     expect @overlaps.has((upper, lower))
     expect @region_inks[upper] != @region_inks[lower] or @demands_flash(upper, lower)
     expect @region_inks[lower] == @region_inks[links[(at + 1) % links.size].0]
+    expect links.count(link => @region_inks[link.0] == @region_inks[upper]) == 1
   }
 
-  expect refusal.tried.map(region => Int(region))
-    == @splittable.filter(region => links.any(link => link.0 == region or link.1 == region))
+  @splittable.filter(region => links.any(link => link.0 == region or link.1 == region))
 }
 
-type Outcome = whole | split | refused
+fn Sketch.check_refusal(self, refusal: Refusal) {
+  expect @noted_plan() is none
+  links = refusal.cycle.overlaps.map(overlap => (Int(overlap.upper), Int(overlap.lower)))
+  expect refusal.tried.map(region => Int(region)) == @check_cycle(links)
+}
+
+pub type Outcome = whole | split | refused
 
 fn Sketch.check(self) -> Outcome {
   whole = @fewest_flashes(@screens(none))
