@@ -73,6 +73,15 @@ test "a name can't add a line to the plan or drive the terminal" with scenarios 
   })
 }
 
+test "nor can a name in a complaint about the input" with scenarios {
+  with_tool(() => {
+    expect run_command("", input: `region sun $'a\nb\x1b[0m'`) == CommandResult {
+      exit_code: 2,
+      stderr: `inkplan: line 1: there's no ink named "a\x0ab\x1b[0m"` + "\n",
+    }
+  })
+}
+
 test "input that can't be read exits with 2" with scenarios {
   with_tool(() => {
     expect run_command("x")

@@ -14,6 +14,14 @@ awk 'BEGIN {
 test "$(head -n 1 out)" = '1. screen i1: r1'
 test "$(tail -n 1 out)" = '100,000 screens, 99,999 flashes'
 
+# The same chain, all printed wet, so that it's one stretch.
+sed 's/opaque$/opaque onto-wet opaque/' chain.ink > wet.ink
+"$PROGRAM" wet.ink > out
+awk 'BEGIN {
+  for (i = 1; i <= 100000; i++) print i ". screen i" i ": r" i
+  print "100,000 screens, 0 flashes"
+}' | cmp - out
+
 # The same chain, closed into one cycle.
 { cat chain.ink; echo 'overlap r1 over r100000'; } > closed.ink
 code=0
