@@ -31,10 +31,16 @@
   are taken, in that order and by this same rule. So an overlap across a flash brings nothing ahead,
   and the order of the `overlap` lines never changes a plan.
 - If several splits need equally few flashes, the region that's listed first moves.
-- A plan never ends with a flash. The final cure isn't part of it.
+- A plan has the fewest flashes that its screens allow. So it never begins or ends with a flash, or
+  has two in a row. The final cure isn't part of it.
+- A screen lists its regions in the order of the `region` lines.
 - An ink that no region uses gets no screen, and a design with no regions has an empty plan.
-- A refusal shows the first cycle that's found, which may not be the shortest or the only one.
+- A refusal shows the first cycle that's found, which may not be the shortest or the only one. It
+  then names that cycle's splittable regions, in the order of the `region` lines.
 - Names are compared exactly, case included. An ink and a region may have the same name.
 - A repeated or unknown name, or a region over itself, is an error in the input. A repeated overlap
   is accepted.
-- A control character in a name is printed as U+FFFD in a plan or a cycle.
+- A control character in a name is printed as U+FFFD in a plan or a cycle, and is escaped, as in
+  `\x0a`, in an error about the input.
+- In a plan or a cycle, a name that's empty or has a space is put in double quotes. A quote in the
+  name itself isn't escaped.

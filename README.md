@@ -74,25 +74,45 @@ fn sun_on_underbase() -> Text {
 
 ## What's proved, and what's tested
 
+These are **proved** of building a design, in src/design.stet:
+
+- `add_ink`, `add_region` and `add_overlap` each add just what they were given, at the end, linked
+  to the ink or the regions of those names. They change nothing else.
+- They fail exactly when a name is repeated or unknown, or a region is put over itself. The error
+  names the fault, and the design is left as it was.
+
 These are **proved** of every answer from `planner.plan`, in the terms of src/rules.stet:
 
-- Every region is printed exactly once, in its own ink.
+- Every region is printed exactly once, in its own ink, and no screen is empty.
 - Every listed overlap has the right ink on top, and a flash between its layers if their rules
   demand one.
+- Every flash comes right between two screens, and is the only one between the layers of some
+  overlap that demands one.
+- No valid order of the same screens has fewer flashes, in all or before any one screen.
 - Regions of one ink share one screen, apart from at most one. That one is marked as splittable, and
-  no plan exists without a split.
+  no plan exists without a split. No other split needs fewer flashes, and in a tie the region that's
+  listed first moves.
 - A design is refused only if no plan exists, with or without one such split.
-- A refusal's cycle is made of the design's own overlaps, and closes.
+- A refusal's cycle is made of the design's own overlaps, and closes. Its `tried` lists exactly that
+  cycle's splittable regions, once each, in the design's order.
+
+Of the wording, one thing is proved: `report.refusal_text` ends with "No region in this cycle is
+marked as splittable." exactly when `tried` is empty.
+
+The proofs are about calls that return, so they don't rule out a panic. The graph library isn't
+proved to report only real cycles. That's **checked on every call,** and a false one would panic.
 
 These are only **tested:**
 
-- A plan has the fewest flashes that its screens allow, and of the splits that work, the one with
-  the fewest is chosen. The tests compare that with a search of every print run, on thousands of
-  small designs.
-- The planner always gives an answer, without a panic. The graph library's cycle is checked against
-  the design on every call. The tests go up to 100,000 inks, and 200,000 regions.
-- Building a design from names, reading a file, the list of splits that were tried, the printed
-  text and the exit codes.
+- The order of the screens between two flashes, and of the regions on a screen. Thousands of drawn
+  designs of up to 12 inks have to get exactly the plan that a plain reading of NOTES.md gives
+  (src/model.tests). Those of up to four inks are also compared with a search of every print run.
+- Reading a file, the rest of the printed text, and the exit codes. Hundreds of drawn designs are
+  written out with awkward names and mixed lines (src/written.tests), and run through the command.
+  Each has to print exactly that plan, or else a cycle of its own overlaps. Errors in the input and
+  lost output are tested on fixed cases.
+- The planner always gives an answer, without a panic. The tests go up to 100,000 inks, and 200,000
+  regions.
 
-Planning takes one pass over the design, and one more for each splittable region in the cycle that
-it finds, which is at most two for each ink.
+Planning takes a few passes over the design and two sorts. It makes a few more passes for each
+splittable region in the cycle that it finds, and there are at most two of those for each ink.
