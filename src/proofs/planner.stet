@@ -135,7 +135,6 @@ proof fn exact_flashes_are_fewest(design: Design, split: RegionId?, flashes_befo
     prove every steps: List<Step> {
       if prints_design(design, split, steps) { most <= flashes_in(steps) }
     } by {
-      is_printed(design, split, steps, cause.upper)
       cannot_print_sooner(
         design,
         split,
@@ -144,7 +143,6 @@ proof fn exact_flashes_are_fewest(design: Design, split: RegionId?, flashes_befo
         step_of(steps, cause.upper),
         cause.upper,
       )
-      flashes_add_up(steps, step_of(steps, cause.upper), steps.size)
     }
   }
 }
@@ -161,7 +159,6 @@ proof fn last_screen_has_every_flash(
 
   if steps.last() is some(:screen(screen)) {
     prove prints(steps[steps.size - 1], screen.regions[0])
-    flashes_add_up(steps, steps.size - 1, steps.size)
   }
 }
 
@@ -185,7 +182,6 @@ proof fn exact_flash_is_needed(
     :flash => exact_flash_is_needed(design, split, flashes_before, steps, at + 1)
     :screen(next) => {
       prove prints(steps[at + 1], next.regions[0])
-      flashes_add_up(steps, at, at + 1)
       screen = screen_of(design, split, next.regions[0])
       prove flashes_before[screen] > 0
       if design.overlaps.first_where(
@@ -197,6 +193,8 @@ proof fn exact_flash_is_needed(
         prove step_of(steps, cause.upper) == at + 1
         prove lower < at
         flashes_add_up(steps, lower, at)
+
+        // The overlap has no other flash.
         prove not has_flash(steps, lower, at)
         prove relies_on_flash(design, steps, cause, at)
       }
