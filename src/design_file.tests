@@ -28,6 +28,11 @@ test "a byte-order mark and CR LF are accepted" {
   expect parse("\u{feff}" + sample.replace("\n", "\r\n")) == sample_design()
 }
 
+test "a line may end with CR alone, and so does its comment" {
+  expect parse(sample.replace("\n", "\r")) == sample_design()
+  expect parse(sample.replace("splittable\n", "splittable # On top.\r")) == sample_design()
+}
+
 test "a name may be used before the line that declares it" {
   design = parse("overlap a over b\nregion a red\nregion b red\nink red opaque")
   expect design == parse("ink red opaque\nregion a red\nregion b red\noverlap a over b")
