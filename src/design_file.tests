@@ -58,6 +58,20 @@ test "a line that can't be read is refused, with its number" {
     == "line 8: expected overlap UPPER over LOWER"
 }
 
+test "no line goes unread, however the lines before it end" (seed: u64) {
+  var rng = random.new(seed), text = ""
+  line_count = rng.below(12)
+  for at in 0..line_count {
+    text += written.pick([" ", "# A comment.", "ink {at} opaque # it's red\\"], edit rng)
+    text += written.pick(written.line_endings, edit rng)
+  }
+
+  expect parse(text + "flash") fails BadLine {
+    number: line_count + 1,
+    problem: :unknown_statement("flash"),
+  }
+}
+
 test "a name that's repeated or unknown is refused, with its line's number" {
   expect complaint("ink white opaque") == `line 8: there's already an ink named "white"`
   expect complaint("region sun white") == `line 8: there's already a region named "sun"`

@@ -29,7 +29,19 @@ fn shuffled_names(edit rng: random.Rng) -> List<Name> {
   names
 }
 
-fn pick(choices: [Text], edit rng: random.Rng) -> Text { choices[rng.below(choices.size)] }
+// Everything that Unicode says has to end a line.
+pub const line_endings: List<Text> = [
+  "\n",
+  "\r\n",
+  "\r",
+  "\u{b}",
+  "\u{c}",
+  "\u{85}",
+  "\u{2028}",
+  "\u{2029}",
+]
+
+pub fn pick(choices: [Text], edit rng: random.Rng) -> Text { choices[rng.below(choices.size)] }
 
 pub fn draw(edit rng: random.Rng) -> Written {
   sketch = if rng.below(2) == 0 { random_sketch(edit rng) } else { larger_sketch(edit rng) }
@@ -49,10 +61,8 @@ pub fn draw(edit rng: random.Rng) -> Written {
     }
 
     drawn.text += words.join(pick([" ", "  ", "\t"], edit rng))
-    drawn.text += pick(
-      ["\n", "\r\n", "\n\n  ", " # it's splittable\n", "\n#ink x opaque\n"],
-      edit rng,
-    )
+    ending = pick(["\n", "\n\n  ", " # it's splittable\n", "\n#ink x opaque\n"], edit rng)
+    drawn.text += ending.replace("\n", pick(line_endings, edit rng))
   }
 
   drawn
