@@ -37,6 +37,7 @@
 - An ink that no region uses gets no screen, and a design with no regions has an empty plan.
 - A refusal shows the first cycle that's found, which may not be the shortest or the only one. It
   then names that cycle's splittable regions, in the order of the `region` lines.
+- A line ends with LF, CR LF, CR or any other of Unicode's line breaks, and so does its comment.
 - Names are compared exactly, case included. An ink and a region may have the same name.
 - A repeated or unknown name, or a region over itself, is an error in the input. A repeated overlap
   is accepted.

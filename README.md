@@ -35,8 +35,8 @@ couldn't be written.
 
 ## A design file
 
-Each line is one statement, in any order. `#` begins a comment, and a name with spaces goes in
-quotes, as in a shell.
+Each line is one statement, in any order. As in a shell, a `#` at the start of a word begins a
+comment, and a name with spaces or quotes goes in quotes.
 
     ink NAME OPACITY [onto-wet OPACITY...]
     region NAME INK [splittable]

@@ -48,7 +48,7 @@ fn split_statements(text: Str) -> List<Statement> {
   var statements = List<Statement>()
 
   // Some editors begin a file with a byte-order mark.
-  for index, line in text.trim_prefix("\u{feff}").lines() {
+  for index, line in with_line_feeds(text.trim_prefix("\u{feff}")).lines() {
     number = index + 1
     words = shlex.split(line, skip_comments: true)
       else fail BadLine { number, problem: :bad_quoting }
@@ -58,6 +58,16 @@ fn split_statements(text: Str) -> List<Statement> {
   }
 
   statements
+}
+
+// Turns each of Unicode's line breaks into LF. A comment would hide the line after any other.
+fn with_line_feeds(text: Str) -> Text {
+  var plain = text.replace("\r\n", "\n")
+  for line_break in ["\r", "\u{b}", "\u{c}", "\u{85}", "\u{2028}", "\u{2029}"] {
+    plain = plain.replace(line_break, "\n")
+  }
+
+  plain
 }
 
 fn apply(edit design: Design, statement: Statement) {

@@ -85,7 +85,8 @@ test "a damaged file is read, or refused at one of its lines" (position: u16, ne
   index = Int(position) % bytes.size
   if new_byte is some(byte) { bytes[index] = byte } else { bytes.truncate(index) }
   text = bytes.utf8_lossy()
-  _ = parse(text) catch e { expect 1 <= e.number <= text.lines().size }
+  line_count = text.lines().size + Int(new_byte is some(0x0b..=0x0d))  // VT, FF or CR adds a line.
+  _ = parse(text) catch e { expect 1 <= e.number <= line_count }
 }
 
 test "a drawn design is read back from its text" (seed: u64) {
