@@ -41,7 +41,7 @@
 - Names are compared exactly, case included. An ink and a region may have the same name.
 - A repeated or unknown name, or a region over itself, is an error in the input. A repeated overlap
   is accepted.
-- A control character in a name is printed as U+FFFD in a plan or a cycle, and is escaped, as in
-  `\x0a`, in an error about the input.
-- In a plan or a cycle, a name that's empty or has a space is put in double quotes. A quote in the
-  name itself isn't escaped.
+- In a plan or a cycle, a name is put in double quotes if it's empty, or has any kind of space, a
+  double quote, a backslash, a control character or a direction mark. In an error, it always is.
+  There a double quote is written `\"`, a backslash `\\`, and each byte of a control character or a
+  direction mark as in `\x0a`. Other characters are kept, even if they look alike or are invisible.

@@ -1,4 +1,5 @@
 // A design: its inks with the shop's rules for them, its regions, and which print over which.
+import ./names { quoted }
 
 pub type Opacity = transparent | translucent | opaque
 
@@ -51,11 +52,11 @@ pub type DesignError =
 pub DesignError is Shown {
   fn text(self) -> Text {
     match self {
-      :duplicate_ink(name) => "there's already an ink named \"{name}\""
-      :duplicate_region(name) => "there's already a region named \"{name}\""
-      :unknown_ink(name) => "there's no ink named \"{name}\""
-      :unknown_region(name) => "there's no region named \"{name}\""
-      :overlaps_itself(name) => "the region \"{name}\" can't print over itself"
+      :duplicate_ink(name) => "there's already an ink named {quoted(name)}"
+      :duplicate_region(name) => "there's already a region named {quoted(name)}"
+      :unknown_ink(name) => "there's no ink named {quoted(name)}"
+      :unknown_region(name) => "there's no region named {quoted(name)}"
+      :overlaps_itself(name) => "the region {quoted(name)} can't print over itself"
     }
   }
 }

@@ -7,6 +7,7 @@
 // Words are quoted as in a shell, and a # begins a comment.
 import shlex
 import ./design { Design, DesignError, Opacity }
+import ./names { quoted }
 
 pub type Problem =
   | bad_quoting
@@ -99,9 +100,10 @@ pub BadLine is Shown {
   fn text(self) -> Text {
     reason = match @problem {
       :bad_quoting => "a quote isn't closed, or a backslash is out of place"
-      :unknown_statement(word) => "expected ink, region or overlap, but found \"{word}\""
+      :unknown_statement(word) => "expected ink, region or overlap, but found {quoted(word)}"
       :malformed(kind) => "expected {kind.form}"
-      :unknown_opacity(word) => "expected transparent, translucent or opaque, but found \"{word}\""
+      :unknown_opacity(word) =>
+        "expected transparent, translucent or opaque, but found {quoted(word)}"
       :invalid(error) => error.text()
     }
 

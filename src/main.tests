@@ -67,9 +67,8 @@ test "a second coat's refusal says that it needs a flash" with scenarios {
 test "a name can't add a line to the plan or drive the terminal" with scenarios {
   with_tool(() => {
     input = "ink 'hot pink' opaque\n" + `region $'a\n2.\x1b' 'hot pink'`
-    expect run_command("", input: input) == CommandResult {
-      stdout: "1. screen \"hot pink\": a\u{fffd}2.\u{fffd}\n1 screen, 0 flashes\n",
-    }
+    expect run_command("", input: input)
+      == CommandResult { stdout: `1. screen "hot pink": "a\x0a2.\x1b"` + "\n1 screen, 0 flashes\n" }
   })
 }
 

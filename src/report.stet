@@ -1,6 +1,6 @@
 // Words a plan or a refusal for the person at the press.
-import printf
 import ./design { Design, Overlap, RegionId }
+import ./names { shown }
 import ./planner { Plan, Refusal, Screen }
 
 // Returns a numbered line for each step, and then the totals.
@@ -37,11 +37,11 @@ pub fn refusal_text(design: Design, refusal: Refusal) -> Text {
 
   var text = "The design can't be printed, because its overlaps form a cycle:\n"
   for overlap in refusal.cycle.overlaps { text.add("  {overlap_text(design, overlap)}\n") }
-  names = region_names(design, refusal.tried)
+  tried = region_names(design, refusal.tried)
   text + match refusal.tried.size {
     0 => "No region in this cycle is marked as splittable.\n"
-    1 => "Moving {names} to an extra screen still leaves a cycle.\n"
-    else => "Moving any one of {names} to an extra screen still leaves a cycle.\n"
+    1 => "Moving {tried} to an extra screen still leaves a cycle.\n"
+    else => "Moving any one of {tried} to an extra screen still leaves a cycle.\n"
   }
 }
 
@@ -55,10 +55,4 @@ fn overlap_text(design: Design, overlap: Overlap) -> Text {
 
 fn region_names(design: Design, regions: [RegionId]) -> Text {
   regions.map(region => shown(design.regions[region].name)).join(", ")
-}
-
-// A name comes from the design file, so it mustn't be able to add a step or drive the terminal.
-fn shown(name: Str) -> Text {
-  safe = printf.replace_control_chars(name)
-  if safe.is_empty() or safe.has(' ') { "\"{safe}\"" } else { safe }
 }

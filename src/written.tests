@@ -21,9 +21,11 @@ fn shuffled_names(edit rng: random.Rng) -> List<Name> {
     Name { text: "", spellings: [`''`, `""`], shown: `""` },
     Name { text: "#f00", spellings: [`'#f00'`, `\#f00`], shown: "#f00" },
     Name { text: "kid's", spellings: [`"kid's"`, `kid\'s`], shown: "kid's" },
-    Name { text: `12" disc`, spellings: [`'12" disc'`], shown: `"12" disc"` },
-    Name { text: "a\nb\u{1b}", spellings: [`$'a\nb\x1b'`], shown: "a\u{fffd}b\u{fffd}" },
-    Name { text: "\u{202e}c", spellings: ["\u{202e}c"], shown: "\u{fffd}c" },
+    Name { text: `12" disc`, spellings: [`'12" disc'`], shown: `"12\" disc"` },
+    Name { text: "a\nb\u{1b}", spellings: [`$'a\nb\x1b'`], shown: `"a\x0ab\x1b"` },
+    Name { text: "\u{202e}c", spellings: ["\u{202e}c"], shown: `"\xe2\x80\xaec"` },
+    Name { text: `a\b`, spellings: [`'a\b'`, `"a\\b"`], shown: `"a\\b"` },
+    Name { text: "a,\u{a0}b", spellings: ["a,\u{a0}b"], shown: "\"a,\u{a0}b\"" },
   ]
   rng.shuffle(edit names)
   names
