@@ -1,10 +1,10 @@
 // These tests run the real main on a simulated machine.
 import random
 import server/scenarios { CommandResult, run_command, start_command }
-import ./model { Outcome }
-import ./written { Written }
+import ../model { Outcome }
+import ../written { Written }
 
-const harbor_bytes: [u8] = embed "../examples/harbor.ink"
+const harbor_bytes: [u8] = embed "../../examples/harbor.ink"
 
 const harbor_plan = """
   1. screen white: underbase

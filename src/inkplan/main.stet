@@ -2,11 +2,9 @@
 //
 // Reads a design, and prints the order of its screens and flashes.
 import cli
+import inkplan
 import io
 import system
-import ./design_file
-import ./planner
-import ./report
 
 const exit_refused: u8 = 1
 const exit_bad_input: u8 = 2
@@ -30,13 +28,13 @@ fn main() -> u8 {
   }
 
   text = bytes.utf8() else return complain(exit_bad_input, "the design isn't UTF-8 text")
-  design = design_file.parse(text) catch e { return complain(exit_bad_input, e.text()) }
-  plan = planner.plan(design) catch refusal {
-    io.print_error(report.refusal_text(design, refusal).trim_end())
+  design = inkplan.parse(text) catch e { return complain(exit_bad_input, e.text()) }
+  plan = inkplan.plan(design) catch refusal {
+    io.print_error(inkplan.refusal_text(design, refusal).trim_end())
     return exit_refused
   }
 
-  io.with_stdout(add => add(report.plan_text(design, plan))) catch e {
+  io.with_stdout(add => add(inkplan.plan_text(design, plan))) catch e {
     return complain(exit_output_lost, "the plan is incomplete: {e}")
   }
 
