@@ -7,8 +7,8 @@ refuses the design and shows the cycle.
 
 ## The command
 
-    stet build
-    tmp/main examples/harbor.ink
+    stet build src/inkplan/main.stet -o tmp/inkplan
+    tmp/inkplan examples/harbor.ink
 
 prints
 
@@ -21,7 +21,7 @@ prints
 
 With no file, or with `-`, it reads standard input. If the boat isn't splittable,
 
-    sed 's/ splittable//' examples/harbor.ink | tmp/main
+    sed 's/ splittable//' examples/harbor.ink | tmp/inkplan
 
 prints this on standard error:
 
@@ -50,14 +50,15 @@ comment, and a name with spaces or quotes goes in quotes.
 
 ## The library
 
-Build a `Design` (src/design.stet) or read one with `design_file.parse`, and pass it to
-`planner.plan`. That returns a `Plan`, whose steps are screens and flashes, or fails with a
-`Refusal`, which holds the cycle. src/report.stet words either one. From a module in src/:
+Add it to your project with `stet add DIR shop/inkplan`, where DIR is this folder, and `shop` is any
+scope that you like. inkplan.stet lists all that it offers.
+
+Build a `Design` or read one with `parse`, and pass it to `plan`. That returns a `Plan`, whose steps
+are screens and flashes, or fails with a `Refusal`, which holds the cycle. `plan_text` and
+`refusal_text` word them, given the same design.
 
 ```stet
-import ./design { Design }
-import ./planner
-import ./report
+import shop/inkplan { Design }
 
 fn sun_on_underbase() -> Text {
   var design = Design.new()
@@ -67,8 +68,8 @@ fn sun_on_underbase() -> Text {
   design.add_region("sun", ink: "red", is_splittable: true)
   design.add_overlap(upper: "sun", lower: "underbase")
 
-  plan = planner.plan(design) catch refusal { return report.refusal_text(design, refusal) }
-  report.plan_text(design, plan)
+  plan = inkplan.plan(design) catch refusal { return inkplan.refusal_text(design, refusal) }
+  inkplan.plan_text(design, plan)
 }
 ```
 

@@ -67,7 +67,8 @@ pub fn Design.new() -> Design {
   Design {}
 }
 
-pub fn Design.add_ink(edit self, name: Str, opacity: Opacity, onto_wet: [Opacity] = []) {
+pub fn Design.add_ink(edit self, name: Str, opacity: Opacity, onto_wet: [Opacity] = [])
+    fails DesignError {
   claim fails == (old self).has_ink(name)
   claim if fails DesignError(error) { error == :duplicate_ink(name) and identical(self, old self) }
   claim if succeeds { @inks == old @inks + [Ink { name, opacity, onto_wet }] }
@@ -78,7 +79,8 @@ pub fn Design.add_ink(edit self, name: Str, opacity: Opacity, onto_wet: [Opacity
   @ink_ids[name] = InkId.at(@inks, @inks.size - 1)
 }
 
-pub fn Design.add_region(edit self, name: Str, ink: Str, is_splittable: Bool = false) {
+pub fn Design.add_region(edit self, name: Str, ink: Str, is_splittable: Bool = false)
+    fails DesignError {
   claim fails == ((old self).has_region(name) or not @has_ink(ink))
   claim if fails DesignError(error) {
     identical(self, old self)
@@ -102,7 +104,7 @@ pub fn Design.add_region(edit self, name: Str, ink: Str, is_splittable: Bool = f
 }
 
 // Records that the region `upper` prints over the region `lower`.
-pub fn Design.add_overlap(edit self, upper: Str, lower: Str) {
+pub fn Design.add_overlap(edit self, upper: Str, lower: Str) fails DesignError {
   claim succeeds == (@has_region(upper) and @has_region(lower) and upper != lower)
   claim if fails DesignError(error) {
     identical(self, old self)

@@ -2,6 +2,10 @@
 # Runs the built program, $PROGRAM, on designs far larger than any press could print.
 set -e
 
+work=$(mktemp -d)
+trap 'rm -rf "$work"' EXIT
+cd "$work"
+
 # 100,000 inks, each over the last, which is too deep for a recursive search.
 awk 'BEGIN {
   for (i = 100000; i >= 1; i--) {
