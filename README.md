@@ -82,7 +82,7 @@ These are **proved** of building a design, in src/design.stet:
 - They fail exactly when a name is repeated or unknown, or a region is put over itself. The error
   names the fault, and the design is left as it was.
 
-These are **proved** of every answer from `planner.plan`, in the terms of src/rules.stet:
+These are **proved** of every answer from `plan`, in the terms of src/rules.stet:
 
 - Every region is printed exactly once, in its own ink, and no screen is empty.
 - Every listed overlap has the right ink on top, and a flash between its layers if their rules
@@ -97,7 +97,7 @@ These are **proved** of every answer from `planner.plan`, in the terms of src/ru
 - A refusal's cycle is made of the design's own overlaps, and closes. Its `tried` lists exactly that
   cycle's splittable regions, once each, in the design's order.
 
-Of the wording, one thing is proved: `report.refusal_text` ends with "No region in this cycle is
+Of the wording, one thing is proved: `refusal_text` ends with "No region in this cycle is
 marked as splittable." exactly when `tried` is empty.
 
 The proofs are about calls that return, so they don't rule out a panic. The graph library isn't

@@ -33,12 +33,18 @@ pub type Step = planner.Step
 pub fn parse(text: Str) -> Design fails BadLine { design_file.parse(text) }
 
 // Returns the screens and flashes that print a design, in order.
-pub fn plan(design: Design) -> Plan fails Refusal { planner.plan(design) }
+pub fn plan(design: Design) -> Plan fails Refusal {
+  claim same as planner.plan
+
+  planner.plan(design)
+}
 
 // Words a plan, given the design that it was made for.
 pub fn plan_text(design: Design, plan: Plan) -> Text { report.plan_text(design, plan) }
 
 // Words a refusal, given the design that was refused.
 pub fn refusal_text(design: Design, refusal: Refusal) -> Text {
+  claim same as report.refusal_text
+
   report.refusal_text(design, refusal)
 }
