@@ -14,6 +14,10 @@
   whole.
 - **Should a screen be brought ahead for an ink that's printed after a flash?** No, it keeps its
   place among the inks. The spec leaves ties open, and "Other rules" has the exact order.
+- **Does a cycle through thousands of inks have to be quick?** No, since a press has a few dozen
+  screens at most. Each of a cycle's splittable regions is tried in full, to find the split with the
+  fewest flashes, and README.md gives the cost. The alternative is to take the first split that
+  works, which is often quicker but may cost flashes, or to limit the number of inks.
 
 ## Rules that must always hold
 1. Every region is printed exactly once, in its own ink.
@@ -41,6 +45,8 @@
 - Names are compared exactly, case included. An ink and a region may have the same name.
 - A repeated or unknown name, or a region over itself, is an error in the input. A repeated overlap
   is accepted.
+- Only one error is reported, and it may not be the first in the file. Bad quoting and unknown
+  statements come first, and then faults in the `ink`, `region` and `overlap` lines, in that order.
 - In a plan or a cycle, a name is put in double quotes if it's empty, or has any kind of space, a
   double quote, a backslash, a control character or a direction mark. In an error, it always is.
   There a double quote is written `\"`, a backslash `\\`, and each byte of a control character or a

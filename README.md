@@ -31,7 +31,7 @@ prints this on standard error:
     No region in this cycle is marked as splittable.
 
 It exits with 0 for a plan, 1 for a refusal, 2 for input that it can't read, and 3 if the plan
-couldn't be written.
+couldn't be written. If the plan's reader closes the pipe early, it ends quietly with 141.
 
 ## A design file
 
@@ -97,8 +97,8 @@ These are **proved** of every answer from `plan`, in the terms of src/rules.stet
 - A refusal's cycle is made of the design's own overlaps, and closes. Its `tried` lists exactly that
   cycle's splittable regions, once each, in the design's order.
 
-Of the wording, one thing is proved: `refusal_text` ends with "No region in this cycle is
-marked as splittable." exactly when `tried` is empty.
+Of the wording, one thing is proved: `refusal_text` ends with "No region in this cycle is marked as
+splittable." exactly when `tried` is empty.
 
 The proofs are about calls that return, so they don't rule out a panic. The graph library isn't
 proved to report only real cycles. That's **checked on every call,** and a false one would panic.
@@ -111,9 +111,13 @@ These are only **tested:**
 - Reading a file, the rest of the printed text, and the exit codes. Hundreds of drawn designs are
   written out with awkward names and mixed lines (src/written.tests), and run through the command.
   Each has to print exactly that plan, or else a cycle of its own overlaps. Errors in the input and
-  lost output are tested on fixed cases.
+  lost output are tested on fixed cases. A plan's `screen_count` and `flash_count` are tested by the
+  totals that it prints.
+- Different names never print alike. Thousands of short names made of quotes, separators and control
+  characters each have to get their own text (src/report.tests).
 - The planner always gives an answer, without a panic. The tests go up to 100,000 inks, and 200,000
   regions.
 
 Planning takes a few passes over the design and two sorts. It makes a few more passes for each
-splittable region in the cycle that it finds, and there are at most two of those for each ink.
+splittable region in the cycle that it finds, and there are at most two of those for each ink. So
+the time is quadratic for a cycle through thousands of inks: about 7 s for 10,000, all splittable.
